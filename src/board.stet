@@ -1,0 +1,131 @@
+// All that the whole table can see. A board changes only by the moves that are announced to it, so
+// it can't give away a hand.
+import ./phrase { Move, Phrase, Status }
+import ./scale { Note, Pair, Seat }
+import ./tunes { Tune }
+
+pub const copies_per_note = 6
+pub const cards_per_hand = 10
+pub const face_up_tunes = 6
+pub const going_out_bonus = 3
+
+// A note that a player has shown they lack. Nobody draws cards, so it stays true all round.
+pub data Lack { seat: Seat, note: Note, shown_by: Move }
+
+// What one move did. Its phrases are as they stood before the move.
+pub data Turn {
+  seat: Seat,
+  played_on: Phrase?,  // This is none for a pass.
+  stumbled_on: List<Phrase>,
+  lacks: List<Note>,  // the notes that this move was the first to show missing
+  faded: List<Phrase>,
+  turned_up: List<Tune>,
+}
+
+pub type Board {
+  pub readonly to_play: Seat,
+  pub readonly phrases: List<Phrase> = [],  // These include the ones that have scored or faded.
+  pub readonly lacks: List<Lack> = [],
+  pub readonly turns: List<Turn> = [],
+}
+
+// Tunes are turned up in the order of `book`, which the board doesn't keep, since it's face down.
+pub fn Board.new(leader: Seat, book: [Tune]) -> Board {
+  var board = Board { to_play: leader }
+  _ = board.turn_up(book)
+  board
+}
+
+pub fn Board.face_up(self) -> List<Phrase> { @phrases.filter(phrase => phrase.is_face_up()) }
+
+pub fn Board.phrase_of(self, tune: Tune) -> Phrase? {
+  @phrases.first_where(phrase => phrase.tune == tune)
+}
+
+pub fn Board.has_shown_lack(self, seat: Seat, note: Note) -> Bool {
+  @lacks.any(lack => lack.seat == seat and lack.note == note)
+}
+
+pub fn Board.copies_played(self, note: Note) -> Int {
+  @phrases.sum(phrase => phrase.tune.notes[..phrase.sounded].count(other => other == note))
+}
+
+pub fn Board.cards_left(self, seat: Seat) -> Int {
+  cards_per_hand - @turns.count(turn => turn.seat == seat and turn.played_on is not none)
+}
+
+// Says whether everyone can tell that no player holds this note.
+pub fn Board.is_gone(self, note: Note) -> Bool {
+  @copies_played(note) == copies_per_note
+    or Seat.all.all(seat => not seat.owns(note) or @has_shown_lack(seat, note))
+}
+
+pub fn Board.gone_out(self) -> Seat? { Seat.all.first_where(seat => @cards_left(seat) == 0) }
+
+pub fn Board.is_over(self) -> Bool { @gone_out() is not none or @face_up().is_empty() }
+
+pub fn Board.score(self, pair: Pair) -> Int {
+  bonus = if @gone_out() is some(seat) and seat.pair == pair { going_out_bonus } else { 0 }
+  @phrases.sum(phrase => phrase.points_for(pair)) + bonus
+}
+
+// Says whether a move by the player whose turn it is shows that they lack this phrase's next note.
+// They may pass only if they can't play, and may begin a tune only if they can't answer a call.
+pub fn Board.shows_lack(self, move: Move, phrase: Phrase) -> Bool {
+  match move {
+    :pass => phrase.is_offered_to(@to_play)
+    :play(tune) => phrase.calls(@to_play) and @phrase_of(tune)?.status == Status.open
+  }
+}
+
+// Makes a move that the rules allow, which only a holder of the player's hand can check.
+pub fn Board.apply(edit self, move: Move, book: [Tune]) {
+  seat = @to_play
+  played_on = @phrases.first_where(phrase => move == :play(phrase.tune))
+  stumbled_on = @phrases.filter(phrase => phrase.calls(seat) and move != :play(phrase.tune))
+  lacks = @record_lacks(move)
+  @phrases = @phrases.map(phrase => phrase.after(seat, move))
+  faded = @fade_stuck_phrases()
+  turned_up = @turn_up(book)
+  @turns.push(Turn { seat, played_on, stumbled_on, lacks, faded, turned_up })
+  @to_play = seat.next()
+}
+
+// Returns the notes that the player hadn't already shown they lack.
+fn Board.record_lacks(edit self, move: Move) -> List<Note> {
+  seat = @to_play
+  notes: List<Note> = seat.half.notes.filter(note => {
+    not @has_shown_lack(seat, note)
+      and @phrases.any(phrase => @shows_lack(move, phrase) and phrase.next_note() == note)
+  })
+
+  @lacks.append(notes.map(note => Lack { seat, note, shown_by: move }))
+  notes
+}
+
+fn Board.is_stuck(self, phrase: Phrase) -> Bool {
+  phrase.is_face_up() and @is_gone(phrase.next_note())
+}
+
+fn Board.fade_stuck_phrases(edit self) -> List<Phrase> {
+  stuck = @phrases.filter(phrase => @is_stuck(phrase))
+  for edit phrase in @phrases {
+    if stuck.has(phrase) { phrase.fade() }
+  }
+
+  stuck
+}
+
+// Fills the table from the book, skipping tunes that nobody could begin.
+fn Board.turn_up(edit self, book: [Tune]) -> List<Tune> {
+  var turned_up = List<Tune>()
+  for tune in book {
+    if @face_up().size == face_up_tunes { break }
+    if @phrase_of(tune) is none and not @is_gone(tune.notes[0]) {
+      @phrases.push(Phrase.new(tune))
+      turned_up.push(tune)
+    }
+  }
+
+  turned_up
+}

@@ -1,0 +1,58 @@
+// The first six open on 3, 1, 5, 2, 6 and 8. The rest open on 1, 7 and 4.
+const book: List<Tune> = [:ember, :dawn, :orchid, :alpaca, :puma, :bells, :llama, :kantu, :moonrise]
+
+fn after(moves: [Move]) -> Board {
+  var board = Board.new(:you, book)
+  for move in moves { board.apply(move, book) }
+  board
+}
+
+fn shown_lacks(board: Board, seat: Seat) -> List<Note> {
+  seat.half.notes.filter(note => board.has_shown_lack(seat, note))
+}
+
+fn face_up_of(board: Board) -> List<Tune> { board.face_up().map(phrase => phrase.tune) }
+
+expect face_up_of(after([])) == [:ember, :dawn, :orchid, :alpaca, :puma, :bells]
+
+test "a pass shows a lack of every note on offer" {
+  expect shown_lacks(after([:pass]), :you) == [1, 3, 5]
+}
+
+test "a pass shows nothing about a phrase that the other pair holds" {
+  board = after([:play(:ember), :play(:orchid), :play(:ember), :play(:orchid), :pass])
+  expect board.phrase_of(:orchid)?.next_note() == 5
+  expect shown_lacks(board, :you) == [1]
+}
+
+test "beginning a tune when called shows a lack of the called note, and is a stumble" {
+  board = after([:play(:ember), :play(:dawn), :play(:puma)])
+  expect board.lacks == [Lack { seat: :inti, note: 2, shown_by: :play(:puma) }]
+  expect board.turns[2].stumbled_on.map(phrase => phrase.tune) == [:ember]
+}
+
+test "taking over a phrase when called is a stumble, but shows no lack" {
+  board = after([:play(:ember), :play(:orchid), :play(:puma), :play(:ember)])
+  expect board.phrase_of(:orchid)?.status == Status.dropped(:them)
+  expect shown_lacks(board, :wayra) == []
+}
+
+test "a finished phrase scores, and the next tune takes its place" {
+  board = after([:play(:ember), :play(:dawn), :play(:ember), :play(:dawn), :play(:ember)])
+  expect (board.score(:us), board.score(:them)) == (3, 0)
+  expect face_up_of(board) == [:dawn, :orchid, :alpaca, :puma, :bells, :llama]
+  expect (board.copies_played(1), board.cards_left(:you), board.cards_left(:inti)) == (2, 8, 9)
+}
+
+test "phrases that nobody can play fade, and such tunes aren't turned up" {
+  board = after([:pass, :pass])
+  expect board.turns[1].faded.map(phrase => phrase.tune) == [:ember, :dawn, :orchid]
+  expect board.turns[1].turned_up == [:kantu, :moonrise]
+}
+
+test "the round is over when the tunes run out" {
+  expect not after(List.filled(5, Move.pass)).is_over()
+  board = after(List.filled(6, Move.pass))
+  expect board.is_over() and board.gone_out() is none
+  expect (board.score(:us), board.score(:them)) == (0, 0)
+}

@@ -1,0 +1,43 @@
+// What one player can see, and the moves that it allows them.
+import ./board { Board }
+import ./phrase { Move }
+import ./scale { Note, Seat }
+import ./tunes { Tune }
+
+// The player is the one whose turn it is.
+pub data View { hand: List<Note>, board: Board }
+
+pub type Refusal =
+  | not_face_up(Tune)
+  | other_half(Tune, Note)
+  | held_by_rivals(Tune)
+  | missing_note(Tune, Note)
+  | must_answer(Tune)  // This is the tune that the player could answer.
+  | must_play(Tune)    // This is a tune that the player could play on.
+
+pub fn View.seat(self) -> Seat { @board.to_play }
+
+// Returns the reason why the rules forbid a move, or none if they allow it.
+pub fn View.refusal(self, move: Move) -> Refusal? {
+  seat = @seat()
+  playable = @board.phrases.filter(phrase => {
+    phrase.is_offered_to(seat) and @hand.has(phrase.next_note())
+  })
+
+  answer = playable.first_where(phrase => phrase.calls(seat))
+  :play(tune) = move else return :must_play((try (answer else playable.first())).tune)
+
+  phrase = @board.phrase_of(tune) else return :not_face_up(tune)
+  if not phrase.is_face_up() { return :not_face_up(tune) }
+  note = phrase.next_note()
+  if not seat.owns(note) { return :other_half(tune, note) }
+  if not phrase.is_offered_to(seat) { return :held_by_rivals(tune) }
+  if not @hand.has(note) { return :missing_note(tune, note) }
+  if phrase.status == :open and answer is some(call) { return :must_answer(call.tune) }
+  none
+}
+
+// Lists the tunes that the player may play on. If there are none, they have to pass.
+pub fn View.playable_tunes(self) -> List<Tune> {
+  @board.phrases.map(phrase => phrase.tune).filter(tune => @refusal(:play(tune)) is none)
+}

@@ -1,0 +1,33 @@
+// These open on 3, 1, 5, 2, 6 and 8.
+const book: List<Tune> = [:ember, :dawn, :orchid, :alpaca, :puma, :bells]
+
+fn view_after(moves: [Move], hand: [Note]) -> View {
+  var board = Board.new(:you, book)
+  for move in moves { board.apply(move, book) }
+  View { hand, board }
+}
+
+test "a play needs a face-up tune whose next note is in hand" {
+  view = view_after([], [1, 3])
+  expect view.playable_tunes() == [:ember, :dawn]
+  expect view.refusal(:play(:zigzag)) == Refusal.not_face_up(:zigzag)
+  expect view.refusal(:play(:alpaca)) == Refusal.other_half(:alpaca, 2)
+  expect view.refusal(:play(:orchid)) == Refusal.missing_note(:orchid, 5)
+}
+
+test "a player may pass only if they can't play" {
+  expect view_after([], [5]).refusal(:pass) == Refusal.must_play(:orchid)
+  expect view_after([], [7]).refusal(:pass) is none
+}
+
+test "a player who can answer may not begin a tune, or play on the rivals' phrase" {
+  view = view_after([:play(:ember), :play(:dawn)], [2, 6])
+  expect view.playable_tunes() == [:ember]
+  expect view.refusal(:play(:puma)) == Refusal.must_answer(:ember)
+  expect view.refusal(:play(:dawn)) == Refusal.held_by_rivals(:dawn)
+}
+
+test "a player who can answer may take over a dropped phrase instead" {
+  view = view_after([:play(:ember), :play(:orchid), :play(:puma)], [2, 6, 8])
+  expect view.playable_tunes() == [:ember, :orchid]
+}

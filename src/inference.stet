@@ -1,0 +1,102 @@
+// Works out what another player probably holds, from one player's view.
+import ./board { Board, copies_per_note }
+import ./scale { Note, Seat }
+import ./view { View }
+
+// Each hinted note that a hand holds makes that hand this many times as likely.
+const hint_weight = 2
+
+// One hand that the player could hold, and how likely it is beside the others.
+data Candidate { hand: List<Note>, weight: Int }
+
+pub type Guess { candidates: List<Candidate> }
+
+// A player who begins a tune probably holds its later notes from their own half. Such a hint lasts
+// until they play the note or show that they lack it.
+pub fn hinted_notes(board: Board, seat: Seat) -> List<Note> {
+  var hinted = List<Note>()
+  for turn in board.turns {
+    if turn.seat == seat and turn.played_on is some(phrase) {
+      hinted.retain(note => note != phrase.next_note())
+      if phrase.status == :open { hinted.extend(phrase.tune.notes[1..]) }
+    }
+  }
+
+  seat.half.notes.filter(note => hinted.has(note) and not board.has_shown_lack(seat, note))
+}
+
+// Counts the ways to pick `count` cards out of `total`.
+fn combinations(total: Int, count: Int) -> Int {
+  if count > total { return 0 }
+  var ways = 1
+  for picked in 0..count { ways = ways * (total - picked) / (picked + 1) }
+  ways
+}
+
+fn copies_in(notes: [Note], note: Note) -> Int { notes.count(other => other == note) }
+
+// Counts the copies of a note that the viewer hasn't seen, and that this player could be holding.
+fn possible_copies(view: View, seat: Seat, note: Note) -> Int {
+  if view.board.has_shown_lack(seat, note) { return 0 }
+  copies_per_note - view.board.copies_played(note) - copies_in(view.hand, note)
+}
+
+// Lists every hand that the player could hold, weighted by the ways to draw it from unseen cards.
+fn possible_hands(view: View, seat: Seat) -> List<Candidate> {
+  size = view.board.cards_left(seat)
+  var candidates: List<Candidate> = [Candidate { hand: [], weight: 1 }]
+  for note in seat.half.notes {
+    available = possible_copies(view, seat, note)
+    candidates = candidates.flat_map(partial => {
+      List.filled_by(min(available, size - partial.hand.size) + 1, copies => Candidate {
+        hand: partial.hand + List.filled(copies, note),
+        weight: partial.weight * combinations(available, copies),
+      })
+    })
+  }
+
+  candidates.filter(candidate => candidate.hand.size == size)
+}
+
+pub fn Guess.new(view: View, seat: Seat) -> Guess {
+  if seat == view.seat() {
+    return Guess { candidates: [Candidate { hand: view.hand, weight: 1 }] }
+  }
+
+  var candidates = possible_hands(view, seat)
+  for note in hinted_notes(view.board, seat) {
+    for edit candidate in candidates {
+      if candidate.hand.has(note) { candidate.weight *= hint_weight }
+    }
+  }
+
+  // The other holder of this half needs a hand too, so what they lack is likelier to be here.
+  rival = seat.rival()
+  if rival != view.seat() {
+    rival_size = view.board.cards_left(rival)
+    available = rival.half.notes.sum(note => possible_copies(view, rival, note))
+    excluded = rival.half.notes.filter(note => view.board.has_shown_lack(rival, note))
+    for edit candidate in candidates {
+      taken = candidate.hand.count(note => not excluded.has(note))
+      candidate.weight *= combinations(available - taken, rival_size)
+    }
+  }
+
+  Guess { candidates }
+}
+
+// Returns the chance that the player holds all of these notes, with a card for each repeat.
+pub fn Guess.chance_of(self, notes: [Note]) -> F64 {
+  total = @candidates.sum(candidate => candidate.weight)
+  if total == 0 { panic("the player's real hand is always a candidate") }
+  matching = @candidates.sum(candidate => {
+    if missing_from(candidate.hand, notes) is none { candidate.weight } else { 0 }
+  })
+
+  F64(matching) / F64(total)
+}
+
+// Returns the first of these notes that the hand has too few of.
+pub fn missing_from(hand: [Note], notes: [Note]) -> Note? {
+  notes.first_where(note => copies_in(hand, note) < copies_in(notes, note))
+}

@@ -1,0 +1,66 @@
+import random
+import ./phrase { Move }
+import ./round { Round }
+import ./tunes { Tune }
+
+fn view_after(leader: Seat, book: [Tune], moves: [Move], hand: [Note]) -> View {
+  var board = Board.new(leader, book)
+  for move in moves { board.apply(move, book) }
+  View { hand, board }
+}
+
+expect [combinations(6, 0), combinations(6, 2), combinations(24, 10), combinations(2, 3)]
+  == [1, 15, 1_961_256, 0]
+
+test "at the deal, the odds are those of drawing ten cards from the unseen ones" {
+  view = view_after(:you, [:ember], [], [1, 1, 1, 1, 1, 1, 3, 3, 3, 5])
+
+  // Inti misses all six 2s in C(18, 10) of C(24, 10) deals.
+  expect Guess.new(view, :inti).chance_of([2]) == F64(1_961_256 - 43_758) / 1_961_256.0
+
+  // Killa misses the other three 3s in C(11, 10) of C(14, 10) deals.
+  expect Guess.new(view, :killa).chance_of([3]) == 990.0 / 1001.0
+  expect Guess.new(view, :killa).chance_of([1]) == 0.0
+  expect Guess.new(view, :you).chance_of([3, 5, 3]) == 1.0
+  expect Guess.new(view, :you).chance_of([5, 5]) == 0.0
+}
+
+test "a note that one player lacks is likelier to be in their rival's hand" {
+  view = view_after(:you, [:ember, :puma], [:pass, :play(:ember)], [2, 2, 2, 4, 4, 4, 6, 6, 8, 8])
+  expect Guess.new(view, :you).chance_of([3]) == 0.0
+
+  // Five 3s are left, and only four odd cards weren't dealt.
+  expect Guess.new(view, :killa).chance_of([3]) == 1.0
+}
+
+test "beginning a tune hints at its later notes, until they're played" {
+  book: List<Tune> = [:ember, :dawn]
+  hand: List<Note> = [2, 2, 2, 4, 4, 4, 6, 6, 8, 8]
+  view = view_after(:you, book, [:play(:ember), :play(:dawn)], hand)
+  expect hinted_notes(view.board, :you) == [1]
+
+  // One 1 and one 3 have been played, so only the hint tells them apart.
+  expect Guess.new(view, :you).chance_of([1]) > Guess.new(view, :you).chance_of([3])
+
+  moves: List<Move> = [:play(:ember), :play(:dawn), :play(:ember), :play(:dawn), :play(:ember)]
+  expect hinted_notes(view_after(:you, book, moves, []).board, :you) == []
+}
+
+test "no guess rules out a real hand, or allows a note that was shown missing" (seed: Int) {
+  var rng = random.new(seed)
+  var round = Round.deal(:you, edit rng)
+  while not round.board.is_over() {
+    view = round.view()
+    move = rng.choice(view.playable_tunes()).map(tune => Move.play(tune)) else Move.pass
+    round.play(move)
+    if round.board.is_over() { break }
+
+    // The next player's view shows the hand that this one has just been guessing at.
+    next = round.view()
+    guess = Guess.new(view, next.seat())
+    expect guess.chance_of(next.hand) > 0.0
+    for lack in view.board.lacks {
+      if lack.seat == next.seat() { expect guess.chance_of([lack.note]) == 0.0 }
+    }
+  }
+}

@@ -51,7 +51,7 @@ test "no guess rules out a real hand, or allows a note that was shown missing" (
   var round = Round.deal(:you, edit rng)
   while not round.board.is_over() {
     view = round.view()
-    move = rng.choice(view.playable_tunes()).map(tune => Move.play(tune)) else Move.pass
+    move = rng.choice(view.playable()).map(phrase => Move.play(phrase.tune)) else Move.pass
     round.play(move)
     if round.board.is_over() { break }
 

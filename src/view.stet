@@ -1,6 +1,6 @@
 // What one player can see, and the moves that it allows them.
 import ./board { Board }
-import ./phrase { Move }
+import ./phrase { Move, Phrase }
 import ./scale { Note, Seat }
 import ./tunes { Tune }
 
@@ -20,12 +20,12 @@ pub fn View.seat(self) -> Seat { @board.to_play }
 // Returns the reason why the rules forbid a move, or none if they allow it.
 pub fn View.refusal(self, move: Move) -> Refusal? {
   seat = @seat()
-  playable = @board.phrases.filter(phrase => {
+  matching = @board.phrases.filter(phrase => {
     phrase.is_offered_to(seat) and @hand.has(phrase.next_note())
   })
 
-  answer = playable.first_where(phrase => phrase.calls(seat))
-  :play(tune) = move else return :must_play((try (answer else playable.first())).tune)
+  answer = matching.first_where(phrase => phrase.calls(seat))
+  :play(tune) = move else return :must_play((try (answer else matching.first())).tune)
 
   phrase = @board.phrase_of(tune) else return :not_face_up(tune)
   if not phrase.is_face_up() { return :not_face_up(tune) }
@@ -37,7 +37,7 @@ pub fn View.refusal(self, move: Move) -> Refusal? {
   none
 }
 
-// Lists the tunes that the player may play on. If there are none, they have to pass.
-pub fn View.playable_tunes(self) -> List<Tune> {
-  @board.phrases.map(phrase => phrase.tune).filter(tune => @refusal(:play(tune)) is none)
+// Lists the phrases that the player may play on. If there are none, they have to pass.
+pub fn View.playable(self) -> List<Phrase> {
+  @board.phrases.filter(phrase => @refusal(:play(phrase.tune)) is none)
 }

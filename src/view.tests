@@ -9,7 +9,7 @@ fn view_after(moves: [Move], hand: [Note]) -> View {
 
 test "a play needs a face-up tune whose next note is in hand" {
   view = view_after([], [1, 3])
-  expect view.playable_tunes() == [:ember, :dawn]
+  expect view.playable().map(phrase => phrase.tune) == [:ember, :dawn]
   expect view.refusal(:play(:zigzag)) == Refusal.not_face_up(:zigzag)
   expect view.refusal(:play(:alpaca)) == Refusal.other_half(:alpaca, 2)
   expect view.refusal(:play(:orchid)) == Refusal.missing_note(:orchid, 5)
@@ -22,12 +22,12 @@ test "a player may pass only if they can't play" {
 
 test "a player who can answer may not begin a tune, or play on the rivals' phrase" {
   view = view_after([:play(:ember), :play(:dawn)], [2, 6])
-  expect view.playable_tunes() == [:ember]
+  expect view.playable().map(phrase => phrase.tune) == [:ember]
   expect view.refusal(:play(:puma)) == Refusal.must_answer(:ember)
   expect view.refusal(:play(:dawn)) == Refusal.held_by_rivals(:dawn)
 }
 
 test "a player who can answer may take over a dropped phrase instead" {
   view = view_after([:play(:ember), :play(:orchid), :play(:puma)], [2, 6, 8])
-  expect view.playable_tunes() == [:ember, :orchid]
+  expect view.playable().map(phrase => phrase.tune) == [:ember, :orchid]
 }

@@ -1,10 +1,12 @@
 // Works out what another player probably holds, from one player's view.
 import ./board { Board, copies_per_note }
+import ./phrase { Phrase }
 import ./scale { Note, Seat }
 import ./view { View }
 
-// Each hinted note that a hand holds makes that hand this many times as likely.
-const hint_weight = 2
+// The odds in favor of a hand that holds a hinted note. They were measured in games between
+// computer players, and are modest because many choices are forced.
+const hint_odds = (5, 4)
 
 // One hand that the player could hold, and how likely it is beside the others.
 data Candidate { hand: List<Note>, weight: Int }
@@ -12,17 +14,16 @@ data Candidate { hand: List<Note>, weight: Int }
 pub type Guess { candidates: List<Candidate> }
 
 // A player who begins a tune probably holds its later notes from their own half. Such a hint lasts
-// until they play the note or show that they lack it.
+// while their pair holds the phrase and the note is still to come.
 pub fn hinted_notes(board: Board, seat: Seat) -> List<Note> {
-  var hinted = List<Note>()
-  for turn in board.turns {
-    if turn.seat == seat and turn.played_on is some(phrase) {
-      hinted.retain(note => note != phrase.next_note())
-      if phrase.status == :open { hinted.extend(phrase.tune.notes[1..]) }
-    }
-  }
+  chosen = board.phrases.filter(phrase => {
+    phrase.status == :held(seat.pair)
+      and board.turns.any(turn => turn.seat == seat and turn.played_on == Phrase.new(phrase.tune))
+  })
 
-  seat.half.notes.filter(note => hinted.has(note) and not board.has_shown_lack(seat, note))
+  seat.half.notes.filter(note => {
+    chosen.any(phrase => phrase.remaining().has(note)) and not board.has_shown_lack(seat, note)
+  })
 }
 
 // Counts the ways to pick `count` cards out of `total`.
@@ -66,7 +67,7 @@ pub fn Guess.new(view: View, seat: Seat) -> Guess {
   var candidates = possible_hands(view, seat)
   for note in hinted_notes(view.board, seat) {
     for edit candidate in candidates {
-      if candidate.hand.has(note) { candidate.weight *= hint_weight }
+      candidate.weight *= if candidate.hand.has(note) { hint_odds.0 } else { hint_odds.1 }
     }
   }
 

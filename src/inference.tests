@@ -46,6 +46,12 @@ test "beginning a tune hints at its later notes, until they're played" {
   expect hinted_notes(view_after(:you, book, moves, []).board, :you) == []
 }
 
+test "a hint ends when the phrase is dropped" {
+  view = view_after(:you, [:ember, :dawn], [:play(:ember), :play(:dawn), :pass], [])
+  expect hinted_notes(view.board, :you) == []
+  expect hinted_notes(view.board, :killa) == [3]
+}
+
 test "no guess rules out a real hand, or allows a note that was shown missing" (seed: Int) {
   var rng = random.new(seed)
   var round = Round.deal(:you, edit rng)

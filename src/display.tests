@@ -1,0 +1,58 @@
+import ./phrase { Move }
+import ./tunes { Tune }
+
+const book: List<Tune> = [:ember, :dawn, :orchid, :alpaca, :puma, :bells, :llama, :kantu, :moonrise]
+
+fn after(moves: [Move]) -> Board {
+  var board = Board.new(:you, book)
+  for move in moves { board.apply(move, book) }
+  board
+}
+
+test "the table marks each next note, and the tunes that can be played" {
+  board = after([:play(:ember), :play(:orchid), :play(:ember), :play(:puma)])
+  view = View { hand: [1, 1, 3, 3, 3, 5, 7, 7, 7], board }
+  expect table_lines(view) == [
+    "  e) Ember      3  2 [1]          3 pts  ours, and it calls you",
+    "     Dawn      [1] 2  3  4        4 pts",
+    "     Orchid     5 [6] 5  7  8     5 pts  they dropped it",
+    "     Alpaca    [2] 1  4  3        4 pts",
+    "     Puma       6 [7] 8           3 pts  theirs",
+    "     Bells     [8] 7  8           3 pts",
+    "",
+    "     You             odd   9 cards",
+    "     Killa  rival    odd   9 cards",
+    "     Inti   partner  even  9 cards",
+    "     Wayra  rival    even  9 cards   shown to lack 6",
+    "",
+    "Your hand: 1 1 3 3 3 5 7 7 7",
+  ]
+}
+
+test "the prompt fits the number of choices" {
+  board = after([])
+  expect prompt(View { hand: [7], board }) == "You can't play. Press Enter to pass."
+  expect prompt(View { hand: [1], board }) == "Your only play is Dawn. Press Enter to play it."
+  expect prompt(View { hand: [1, 3, 5], board }) == "Which tune: e, d or o?"
+}
+
+test "a stumble and a takeover are told" {
+  moves: List<Move> = [:play(:ember), :play(:orchid), :play(:ember), :play(:orchid), :pass]
+  expect turn_lines(after(moves))
+    == ["You passed.", "  That shows you have no 1.", "  A stumble! Anyone may pick up Ember."]
+  expect turn_lines(after(moves + [Move.play(:ember)])) == [
+    "Killa took over Ember with a 1, and finished it: 3 points to Killa and Wayra!",
+    "  A stumble! Anyone may pick up Orchid.",
+    "  Turned up: Llama.",
+  ]
+}
+
+test "faded tunes are told, and so is the end of the book" {
+  expect turn_lines(after([:pass, :pass])) == [
+    "Killa passed.",
+    "  That shows Killa has no 1, 3 or 5.",
+    "  Ember, Dawn and Orchid faded, as nobody can play on.",
+    "  Turned up: Kantu and Moonrise.",
+  ]
+  expect turn_lines(after(List.filled(6, Move.pass))).last() == "No tunes are left."
+}

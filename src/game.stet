@@ -1,0 +1,84 @@
+// A whole game: a round for each player to lead, with the computer playing three of the seats.
+import random { Rng }
+import ./board { Board }
+import ./phrase { Move }
+import ./round { Round }
+import ./scale { Pair, Seat }
+import ./strategy { Decision, decide }
+import ./view { View }
+
+pub const rounds_per_game = 4
+
+// A round that is over, with the decisions that Inti made in it.
+pub data Record { board: Board, decisions: List<Decision> }
+
+pub type Game {
+  rng: Rng,
+  round: Round,
+  decisions: List<Decision> = [],  // Inti's in this round, which are hidden until it's over
+  pub readonly records: List<Record> = [],
+}
+
+pub type Stage = your_turn | computer_turn | between_rounds | finished
+
+pub fn Game.new(seed: Int) -> Game {
+  var rng = random.new(seed)
+  round = Round.deal(:you, edit rng)
+  Game { rng, round }
+}
+
+pub fn Game.board(self) -> read Board { @round.board }
+
+pub fn Game.stage(self) -> Stage {
+  if not @round.board.is_over() {
+    if @round.board.to_play == :you { :your_turn } else { :computer_turn }
+  } else if @records.size < rounds_per_game {
+    :between_rounds
+  } else {
+    :finished
+  }
+}
+
+pub fn Game.round_number(self) -> Int {
+  @records.size + if @round.board.is_over() { 0 } else { 1 }
+}
+
+pub fn Game.total(self, pair: Pair) -> Int {
+  in_play = if @round.board.is_over() { 0 } else { @round.board.score(pair) }
+  @records.sum(record => record.board.score(pair)) + in_play
+}
+
+pub fn Game.your_view(self) -> View {
+  require @stage() == :your_turn
+
+  @round.view()
+}
+
+// Fails with a Refusal if the move isn't legal.
+pub fn Game.play_yours(edit self, move: Move) {
+  require @stage() == :your_turn
+
+  @play(move)
+}
+
+pub fn Game.play_computer(edit self) {
+  require @stage() == :computer_turn
+
+  decision = decide(@round.view())
+  move = decision.move()
+  if @round.board.to_play == :inti { @decisions.push(decision) }
+  @play(move) catch _ { panic("the computer chooses only legal moves") }
+}
+
+fn Game.play(edit self, move: Move) {
+  @round.play(move)
+  if @round.board.is_over() {
+    @records.push(Record { board: @round.board, decisions: replace(edit @decisions, []) })
+  }
+}
+
+pub fn Game.deal_next_round(edit self) {
+  require @stage() == :between_rounds
+
+  @round = Round.deal(Seat.all[@records.size], edit @rng)
+}

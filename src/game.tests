@@ -1,0 +1,44 @@
+// Plays your seat at random, and calls `inspect` after each step.
+fn play_through(seed: Int, inspect: fn(Game)) -> Game {
+  var game = Game.new(seed), rng = random.stream(seed, 1)
+  loop {
+    match game.stage() {
+      :your_turn => {
+        choice = rng.choice(game.your_view().playable())
+        game.play_yours(choice.map(phrase => Move.play(phrase.tune)) else Move.pass)
+      }
+      :computer_turn => game.play_computer()
+      :between_rounds => game.deal_next_round()
+      :finished => return game
+    }
+
+    inspect(game)
+  }
+}
+
+test "each player leads once, and the totals count each finished phrase once" {
+  var expected = [0, 0]
+  game = play_through(each(0..10), now => {
+    board = now.board()
+    if board.turns.last() is some(turn) {
+      pair = Int(turn.seat.pair)
+      if turn.played_on is some(phrase) and phrase.sounded + 1 == phrase.tune.notes.size {
+        expected[pair] += phrase.tune.notes.size
+      }
+
+      if board.cards_left(turn.seat) == 0 { expected[pair] += 3 }
+    }
+
+    expect [now.total(:us), now.total(:them)] == expected
+  })
+
+  expect game.records.map(record => record.board.turns[0].seat) == Seat.all
+}
+
+test "a record has one decision for each of Inti's turns, and it's the move that was made" {
+  for record in play_through(each(0..10), _ => {}).records {
+    turns = record.board.turns.filter(turn => turn.seat == :inti)
+    expect turns.map(turn => turn.played_on)
+      == record.decisions.map(decision => decision.plans.first()?.phrase)
+  }
+}

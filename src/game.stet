@@ -71,6 +71,7 @@ pub fn Game.play_computer(edit self) {
 }
 
 fn Game.play(edit self, move: Move) {
+  // allow(slow-guard): checking that the round is still on costs nothing beside a turn.
   @round.play(move)
   if @round.board.is_over() {
     @records.push(Record { board: @round.board, decisions: replace(edit @decisions, []) })

@@ -1,0 +1,123 @@
+// The conversation with the player: one line in, and some lines out.
+import ./display
+import ./game { Game, rounds_per_game }
+import ./phrase { Move }
+import ./tunes { Tune }
+
+const help: Str = embed "help.txt"
+
+type Command = proceed | move(Move) | table | help | quit | unknown
+
+fn parse(line: Str) -> Command {
+  words = line.lower_ascii()
+  match words.words().list() {
+    [] => :proceed
+    ["pass"] => :move(:pass)
+    ["table"] => :table
+    ["help" | "h" | "?"] => :help
+    ["quit" | "q"] => :quit
+    [word] => {
+      tune = Tune.all.first_where(tune => word == tune.letter() or word == tune.name)
+      if tune is some(named) { :move(:play(named)) } else { :unknown }
+    }
+    else => :unknown
+  }
+}
+
+pub type Session { game: Game, output: List<Text> = [], pub readonly has_ended: Bool = false }
+
+pub fn Session.new(seed: Int) -> Session {
+  var session = Session { game: Game.new(seed) }
+  session.say(["Half a Scale Each (seed {seed})", ""])
+  session.show_help()
+  session.run_computer_turns()
+  session.show_prompt()
+  session
+}
+
+// Returns the lines that haven't been printed yet.
+pub fn Session.take_output(edit self) -> List<Text> { replace(edit @output, []) }
+
+pub fn Session.respond(edit self, line: Str) {
+  match parse(line) {
+    :proceed => @proceed()
+    :move(move) => @play(move)
+    :table => @show_position()
+    :help => @show_help()
+    :quit => @has_ended = true
+    :unknown => @say(["Type a tune's letter, or help for the rules and commands."])
+  }
+
+  if @has_ended { @say(["Thanks for playing."]) } else { @show_prompt() }
+}
+
+fn Session.say(edit self, lines: [Text]) { @output.extend(lines) }
+
+fn Session.show_help(edit self) {
+  for line in help.lines() { @output.push(line) }
+}
+
+// An empty line does the next thing, if there's no choice to make.
+fn Session.proceed(edit self) {
+  match @game.stage() {
+    :your_turn => match @game.your_view().playable() {
+      [] => @play(:pass)
+      [only] => @play(:play(only.tune))
+      else => {}
+    }
+    :between_rounds => {
+      @game.deal_next_round()
+      @say(["", "Round {@game.round_number()} is dealt, and {@game.board().to_play.title} leads."])
+      @run_computer_turns()
+    }
+    :finished => @has_ended = true
+    :computer_turn => panic("the computer has played before each prompt")
+  }
+}
+
+fn Session.play(edit self, move: Move) {
+  if @game.stage() != :your_turn { return @say(["The round is over."]) }
+  @game.play_yours(move) catch refusal { return @say([display.refusal_message(refusal)]) }
+  @say([""])
+  @say(display.turn_lines(@game.board()))
+  @run_computer_turns()
+}
+
+fn Session.run_computer_turns(edit self) {
+  while @game.stage() == :computer_turn {
+    @game.play_computer()
+    @say(display.turn_lines(@game.board()))
+  }
+
+  @show_position()
+}
+
+fn Session.show_position(edit self) {
+  number = @game.round_number()
+  totals = display.scores(pair => @game.total(pair))
+  if @game.stage() == :your_turn {
+    @say(["", "--- Round {number} of {rounds_per_game}. Score: {totals} ---"])
+    return @say(display.table_lines(@game.your_view()))
+  }
+
+  points = display.scores(pair => @game.board().score(pair))
+  @say(["", "=== Round {number} is over: {points} ===", "Score: {totals}."])
+  if @game.stage() == :finished { @say([verdict(@game.total(:us) - @game.total(:them))]) }
+}
+
+fn verdict(lead: Int) -> Text {
+  if lead == 0 { return "The game is a draw." }
+  winners = if lead > 0 { "You and Inti" } else { "Killa and Wayra" }
+  "{winners} win by {lead.abs().with_noun("point", "points")}!"
+}
+
+fn Session.show_prompt(edit self) {
+  @say([
+    match @game.stage() {
+      :your_turn => display.prompt(@game.your_view())
+      :between_rounds => "Press Enter for the next round."
+      :finished => "Press Enter to leave."
+      :computer_turn => panic("the computer has played before each prompt")
+    },
+  ])
+}

@@ -1,0 +1,64 @@
+expect parse("  Ember ") == :move(:play(:ember))
+expect parse("E") == :move(:play(:ember))
+expect parse("e e") == :unknown
+expect parse("q") == :quit
+expect parse(" \t") == :proceed
+
+expect verdict(0) == "The game is a draw."
+expect verdict(1) == "You and Inti win by 1 point!"
+expect verdict(-4) == "Killa and Wayra win by 4 points!"
+
+fn reply_to(edit session: Session, line: Str) -> List<Text> {
+  _ = session.take_output()
+  session.respond(line)
+  session.take_output()
+}
+
+// Plays your first legal move each turn, until the round is over.
+fn finish_round(edit session: Session) {
+  while session.game.stage() == :your_turn {
+    session.respond(session.game.your_view().playable().first()?.tune.name else "pass")
+  }
+}
+
+test "a refused move is explained, and the question is asked again" {
+  var session = Session.new(7)
+  view = session.game.your_view()
+  tune = view.playable()[0].tune
+  expect reply_to(edit session, "pass")
+    == ["You can't pass while you can play on {tune.title}.", display.prompt(view)]
+  expect session.game.your_view() == view
+}
+
+test "Enter makes a move only when there's no choice" {
+  var session = Session.new(each(0..10))
+  while session.game.stage() == :your_turn {
+    view = session.game.your_view()
+    session.respond("")
+    has_choice = view.playable().size > 1
+    expect (session.game.board() == view.board) == has_choice
+    if has_choice { session.respond(view.playable()[0].tune.letter()) }
+  }
+}
+
+test "a game is four rounds, with a pause after each" {
+  var session = Session.new(each(0..5))
+  for _ in 0..3 {
+    finish_round(edit session)
+    expect reply_to(edit session, "a")[0] == "The round is over."
+    session.respond("")
+  }
+
+  finish_round(edit session)
+  expect not session.has_ended
+  expect reply_to(edit session, "") == ["Thanks for playing."]
+  expect session.has_ended
+}
+
+test "any line gets an answer" (seed: Int, lines: List<Text>) {
+  var session = Session.new(seed)
+  for line in lines {
+    expect not reply_to(edit session, line).is_empty()
+    if session.has_ended { break }
+  }
+}

@@ -1,0 +1,20 @@
+#!/bin/sh
+# Plays whole games through the built program, by trying Enter and then every tune in turn.
+set -e
+
+replies() {
+  # Bytes that aren't text, and a very long line, are only unknown commands.
+  printf '\377\376\n'
+  head -c 1000000 /dev/zero | tr '\0' x
+  echo
+  for _ in $(seq 80); do printf '%s\n' '' a b c d e f g i j k l m n o p r s t u v w x y z; done
+}
+
+replies > replies.txt
+for seed in 1 2 -9223372036854775808; do
+  "$PROGRAM" --seed="$seed" < replies.txt > game.txt
+  test "$(grep -c "^Type a tune's letter, or help" game.txt)" = 2
+  test "$(grep -c '^=== Round [1-4] is over' game.txt)" = 4
+  grep -Eq 'win by [0-9]+ points?!$|is a draw\.$' game.txt
+  test "$(tail -n 1 game.txt)" = "Thanks for playing."
+done

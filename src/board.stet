@@ -6,7 +6,7 @@ import ./tunes { Tune }
 
 pub const copies_per_note = 6
 pub const cards_per_hand = 10
-pub const face_up_tunes = 6
+const face_up_per_half = 3
 pub const going_out_bonus = 3
 
 // A note that a player has shown they lack. Nobody draws cards, so it stays true all round.
@@ -116,12 +116,13 @@ fn Board.fade_stuck_phrases(edit self) -> List<Phrase> {
   stuck
 }
 
-// Fills the table from the book, skipping tunes that nobody could begin.
+// Fills the table from the book, skipping tunes that nobody could begin. It keeps as many tunes
+// that open in one half as in the other, or two players could be left with nothing to begin.
 fn Board.turn_up(edit self, book: [Tune]) -> List<Tune> {
   var turned_up = List<Tune>()
   for tune in book {
-    if @face_up().size == face_up_tunes { break }
-    if @phrase_of(tune) is none and not @is_gone(tune.notes[0]) {
+    alike = @face_up().count(phrase => phrase.tune.opening_half() == tune.opening_half())
+    if alike < face_up_per_half and @phrase_of(tune) is none and not @is_gone(tune.notes[0]) {
       @phrases.push(Phrase.new(tune))
       turned_up.push(tune)
     }

@@ -15,6 +15,11 @@ fn face_up_of(board: Board) -> List<Tune> { board.face_up().map(phrase => phrase
 
 expect face_up_of(after([])) == [:ember, :dawn, :orchid, :alpaca, :puma, :bells]
 
+test "three tunes open in each half, however the book is ordered" {
+  odd_first: List<Tune> = [:ember, :dawn, :orchid, :llama, :kantu, :alpaca, :puma, :bells, :valley]
+  expect face_up_of(Board.new(:you, odd_first)) == [:ember, :dawn, :orchid, :alpaca, :puma, :bells]
+}
+
 test "a pass shows a lack of every note on offer" {
   expect shown_lacks(after([:pass]), :you) == [1, 3, 5]
 }
@@ -47,12 +52,12 @@ test "a finished phrase scores, and the next tune takes its place" {
 test "phrases that nobody can play fade, and such tunes aren't turned up" {
   board = after([:pass, :pass])
   expect board.turns[1].faded.map(phrase => phrase.tune) == [:ember, :dawn, :orchid]
-  expect board.turns[1].turned_up == [:kantu, :moonrise]
+  expect board.turns[1].turned_up == [:kantu]
 }
 
 test "the round is over when the tunes run out" {
-  expect not after(List.filled(5, Move.pass)).is_over()
-  board = after(List.filled(6, Move.pass))
+  expect not after(List.filled(7, Move.pass)).is_over()
+  board = after(List.filled(8, Move.pass))
   expect board.is_over() and board.gone_out() is none
   expect (board.score(:us), board.score(:them)) == (0, 0)
 }

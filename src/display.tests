@@ -52,7 +52,7 @@ test "faded tunes are told, and so is the end of the book" {
     "Killa passed.",
     "  That shows Killa has no 1, 3 or 5.",
     "  Ember, Dawn and Orchid faded, as nobody can play on.",
-    "  Turned up: Kantu and Moonrise.",
+    "  Turned up: Kantu.",
   ]
-  expect turn_lines(after(List.filled(6, Move.pass))).last() == "No tunes are left."
+  expect turn_lines(after(List.filled(8, Move.pass))).last() == "No tunes are left."
 }

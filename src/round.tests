@@ -36,9 +36,12 @@ fn Model.is_dead(self, note: Int) -> Bool {
 
 fn Model.refill(edit self) {
   @table = @table.filter(m => m.at < m.tune.notes.size and not @is_dead(m.wanted()))
-  while @table.size < 6 and not @stock.is_empty() {
-    tune = @stock.remove(0)
-    if not @is_dead(tune.notes[0]) { @table.push(Melody { tune }) }
+  for tune in replace(edit @stock, []) {
+    if @table.count(m => m.tune.notes[0] % 2 == tune.notes[0] % 2) == 3 {
+      @stock.push(tune)
+    } else if not @is_dead(tune.notes[0]) {
+      @table.push(Melody { tune })
+    }
   }
 }
 

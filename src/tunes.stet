@@ -1,6 +1,6 @@
 // The tunebook. A player picks a tune by its first letter, so no two share one, and none begins
 // with the H of "help" or the Q of "quit".
-import ./scale { Note }
+import ./scale { Half, Note, half_of }
 
 // Each tune has a mirror image in the book, so that neither half of the scale is favored.
 pub table Tune | title: Str  | notes: [Note] {
@@ -31,5 +31,7 @@ pub table Tune | title: Str  | notes: [Note] {
 }
 
 pub fn Tune.points(self) -> Int { @notes.size }
+
+pub fn Tune.opening_half(self) -> Half { half_of(@notes[0]) }
 
 pub fn Tune.letter(self) -> Str { @name.first_bytes(1) }

@@ -1,5 +1,3 @@
-import ./scale { half_of }
-
 test "each tune has a letter of its own, which isn't a command's" {
   letters: Set<Text> = Set.of(Tune.all.map(tune => "{tune.letter()}"))
   expect letters.size == Tune.all.size

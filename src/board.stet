@@ -78,11 +78,16 @@ pub fn Board.shows_lack(self, move: Move, phrase: Phrase) -> Bool {
   }
 }
 
+// Lists the phrases that the player whose turn it is would stumble on, by making this move.
+pub fn Board.left_unanswered(self, move: Move) -> List<Phrase> {
+  @phrases.filter(phrase => phrase.calls(@to_play) and move != :play(phrase.tune))
+}
+
 // Makes a move that the rules allow, which only a holder of the player's hand can check.
 pub fn Board.apply(edit self, move: Move, book: [Tune]) {
   seat = @to_play
   played_on = @phrases.first_where(phrase => move == :play(phrase.tune))
-  stumbled_on = @phrases.filter(phrase => phrase.calls(seat) and move != :play(phrase.tune))
+  stumbled_on = @left_unanswered(move)
   lacks = @record_lacks(move)
   @phrases = @phrases.map(phrase => phrase.after(seat, move))
   faded = @fade_stuck_phrases()

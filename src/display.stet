@@ -3,17 +3,7 @@ import ./board { Board, Turn, going_out_bonus }
 import ./phrase { Phrase }
 import ./scale { Pair, Seat }
 import ./view { Refusal, View }
-import ./wording { action, cards, note_series, one, pair_name, series }
-
-// Shows a tune with its next note in brackets, as in " 3 [2] 1 ".
-fn melody(phrase: Phrase) -> Text {
-  var text = ""
-  for index, note in phrase.tune.notes {
-    text.add(if index == phrase.sounded { "[{note}]" } else { " {note} " })
-  }
-
-  text
-}
+import ./wording { action, cards, melody, note_series, one, pair_name, series, titles }
 
 fn standing(phrase: Phrase) -> Str {
   match phrase.status {
@@ -54,8 +44,6 @@ pub fn prompt(view: View) -> Text {
     choices => "Which tune: {series(choices.map(phrase => "{phrase.tune.letter()}"), "or")}?"
   }
 }
-
-fn titles(phrases: [Phrase]) -> Text { series(phrases.map(phrase => "{phrase.tune.title}"), "and") }
 
 fn move_line(turn: Turn) -> Text {
   phrase = turn.played_on else return "{turn.seat.title} passed."

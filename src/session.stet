@@ -2,17 +2,20 @@
 import ./display
 import ./game { Game, rounds_per_game }
 import ./phrase { Move }
+import ./review
 import ./tunes { Tune }
 
 const help: Str = embed "help.txt"
 
-type Command = proceed | move(Move) | table | help | quit | unknown
+type Command = proceed | move(Move) | review(round: Int?) | table | help | quit | unknown
 
 fn parse(line: Str) -> Command {
   words = line.lower_ascii()
   match words.words().list() {
     [] => :proceed
     ["pass"] => :move(:pass)
+    ["review"] => :review(none)
+    ["review", number] => if number.to_int() is some(round) { :review(round) } else { :unknown }
     ["table"] => :table
     ["help" | "h" | "?"] => :help
     ["quit" | "q"] => :quit
@@ -42,6 +45,7 @@ pub fn Session.respond(edit self, line: Str) {
   match parse(line) {
     :proceed => @proceed()
     :move(move) => @play(move)
+    :review(round) => @show_review(round)
     :table => @show_position()
     :help => @show_help()
     :quit => @has_ended = true
@@ -55,6 +59,16 @@ fn Session.say(edit self, lines: [Text]) { @output.extend(lines) }
 
 fn Session.show_help(edit self) {
   for line in help.lines() { @output.push(line) }
+}
+
+// With no round named, this shows the latest one that is over.
+fn Session.show_review(edit self, round: Int?) {
+  number = round else max(@game.records.size, 1)
+  if not 1 <= number <= rounds_per_game { return @say(["The rounds are 1 to {rounds_per_game}."]) }
+  record = @game.records.get(number - 1)
+    else return @say(["The review shows Inti's cards, so it waits until round {number} is over."])
+
+  @say(review.review_lines(number, record))
 }
 
 // An empty line does the next thing, if there's no choice to make.
@@ -115,8 +129,8 @@ fn Session.show_prompt(edit self) {
   @say([
     match @game.stage() {
       :your_turn => display.prompt(@game.your_view())
-      :between_rounds => "Press Enter for the next round."
-      :finished => "Press Enter to leave."
+      :between_rounds => "Type review to see why Inti played so, or press Enter for the next round."
+      :finished => "Type review to see why Inti played so, or press Enter to leave."
       :computer_turn => panic("the computer has played before each prompt")
     },
   ])

@@ -55,6 +55,21 @@ test "a game is four rounds, with a pause after each" {
   expect session.has_ended
 }
 
+test "a round can be reviewed only once it's over, and from then on" {
+  var session = Session.new(7)
+  expect reply_to(edit session, "review")[0]
+    == "The review shows Inti's cards, so it waits until round 1 is over."
+  finish_round(edit session)
+  first = reply_to(edit session, "review").first_items(5)
+  expect first[0] == "--- Review of round 1 ---"
+
+  session.respond("")
+  expect reply_to(edit session, each("review", "review 1")).first_items(5) == first
+  expect reply_to(edit session, "review 2")[0].ends_with("until round 2 is over.")
+  expect reply_to(edit session, each("review 0", "review 5", "review -9223372036854775808"))[0]
+    == "The rounds are 1 to 4."
+}
+
 test "any line gets an answer" (seed: Int, lines: List<Text>) {
   var session = Session.new(seed)
   for line in lines {

@@ -33,6 +33,20 @@ pub fn one(note: Note) -> Text {
   if note == 8 { "an 8" } else { "a {note}" }
 }
 
+pub fn titles(phrases: [Phrase]) -> Text {
+  series(phrases.map(phrase => "{phrase.tune.title}"), "and")
+}
+
+// Shows a tune with its next note in brackets, as in " 3 [2] 1 ".
+pub fn melody(phrase: Phrase) -> Text {
+  var text = ""
+  for index, note in phrase.tune.notes {
+    text.add(if index == phrase.sounded { "[{note}]" } else { " {note} " })
+  }
+
+  text
+}
+
 // Says what a play on this phrase did, as in "began Ember with a 3".
 pub fn action(seat: Seat, phrase: Phrase) -> Text {
   verb = match phrase.status {

@@ -1,0 +1,116 @@
+// Explains decisions, from the reasons that were recorded when they were made.
+import ./board { Board, Lack }
+import ./game { Record }
+import ./inference { hinted_notes }
+import ./scale { Seat }
+import ./strategy { Decision, Outlook, Plan }
+import ./tunes { Tune }
+import ./view { View }
+import ./wording { action, cards, melody, name_of, note_series, one, pair_name, possessive, titles }
+
+// Rounding never turns a doubt into a certainty.
+fn percent(chance: F64) -> Text {
+  if 0.0 < chance < 0.01 { return "under 1%" }
+  if 0.99 < chance < 1.0 { return "over 99%" }
+  "{(chance * 100.0).to_fixed(0)}%"
+}
+
+fn signed(points: F64) -> Text {
+  tenths = (points * 10.0).round()
+  "{if tenths < 0.0 { "-" } else { "+" }}{(tenths.abs() / 10.0).to_fixed(1)}"
+}
+
+fn lack_line(lack: Lack) -> Text {
+  evidence = match lack.shown_by {
+    :pass => "passing"
+    :play(tune) => "beginning {tune.title} when called"
+  }
+
+  "{lack.seat.title} showed no {lack.note}, by {evidence}."
+}
+
+// Lists what the player has inferred about their partner's hand.
+fn inferences(view: View) -> List<Text> {
+  partner = view.seat().partner()
+  var lines = view.board.lacks.filter(lack => lack.seat == partner).map(lack => lack_line(lack))
+  hinted = hinted_notes(view.board, partner)
+  if not hinted.is_empty() {
+    lines.push("{partner.title} hinted at {note_series(hinted, "and")}, by choice of tune.")
+  }
+
+  lines
+}
+
+fn outlook_text(seat: Seat, outlook: Outlook) -> Text {
+  partner = seat.partner()
+  match outlook {
+    :finishes => "finishes it"
+    :in_hand => "the rest is in hand"
+    :counts_on(notes, chance) =>
+      "counts on {possessive(partner)} {note_series(notes, "and")} ({percent(chance)})"
+    :partner_lacks(note) => "dead end: {name_of(partner)} showed no {note}"
+    :partner_is_short => "dead end: {name_of(partner)} can't have all it needs"
+    :player_lacks(note) => "dead end: {name_of(seat)} would be {one(note)} short"
+  }
+}
+
+fn plan_lines(view: View, plan: Plan) -> List<Text> {
+  tune = plan.phrase.tune
+  row = "{signed(plan.gain)} {tune.title.pad_end(10)}{melody(plan.phrase).pad_end(19)}"
+  var lines: List<Text> = ["  {row}{outlook_text(view.seat(), plan.outlook)}"]
+  unanswered = view.board.left_unanswered(:play(tune))
+  if not unanswered.is_empty() { lines.push("         and drops {titles(unanswered)}") }
+  lines
+}
+
+// Says why the first plan was ranked first.
+fn reason(decision: Decision) -> Text {
+  seat = decision.view.seat()
+  [best, second, ..] = decision.plans else {
+    return if decision.plans.is_empty() {
+      "there was no legal play"
+    } else {
+      "it was the only play"
+    }
+  }
+
+  if decision.plans.first_where(plan => plan.gain > best.gain) is some(avoided) {
+    return "{avoided.phrase.tune.title} would call {name_of(seat.partner())} for a missing note"
+  }
+
+  if second.gain == best.gain { "no play was worth more" } else { "it was worth the most" }
+}
+
+fn fate(board: Board, tune: Tune) -> Text {
+  phrase = board.phrase_of(tune) else panic("a tune that was played on stays on the board")
+  match phrase.status {
+    :scored(pair) => "{pair_name(pair)} scored {tune.title}"
+    :faded => "{tune.title} faded"
+    :open | :held(_) | :dropped(_) => "{tune.title} went unfinished"
+  }
+}
+
+fn workings(decision: Decision) -> List<Text> {
+  inferences(decision.view).map(line => "  {line}")
+    + decision.plans.flat_map(plan => plan_lines(decision.view, plan))
+}
+
+fn decision_lines(decision: Decision, final_board: Board) -> List<Text> {
+  plan = decision.plans.first() else return ["  Passed, as {reason(decision)}."]
+  workings(decision) + [
+    "  Inti {action(:inti, plan.phrase)}, as {reason(decision)}.",
+    "  In the end, {fate(final_board, plan.phrase.tune)}.",
+  ]
+}
+
+const legend = "Each play is rated by the points it should gain over the rivals, on all tunes."
+
+pub fn review_lines(number: Int, record: Record) -> List<Text> {
+  var lines: List<Text> = ["--- Review of round {number} ---", legend]
+  for index, decision in record.decisions {
+    lines.extend(["", "Turn {index + 1}. Inti held {cards(decision.view.hand)}."])
+    lines.append(decision_lines(decision, record.board))
+  }
+
+  lines + [""]
+}

@@ -1,0 +1,50 @@
+import ./phrase { Move }
+import ./scale { Note }
+import ./strategy { decide }
+
+fn inti_decides(book: [Tune], moves: [Move], hand: [Note]) -> Decision {
+  var board = Board.new(:you, book)
+  for move in moves { board.apply(move, book) }
+  decide(View { hand, board })
+}
+
+expect [0.0, 0.001, 0.5, 0.999, 1.0].map(chance => percent(chance))
+  == ["0%", "under 1%", "50%", "over 99%", "100%"]
+
+expect [-0.04, -1.26, 2.0].map(points => signed(points)) == ["+0.0", "-1.3", "+2.0"]
+
+test "the review gives the evidence, every play that was weighed, and the choice" {
+  book: List<Tune> = [:ember, :valley, :puma]
+  decision = inti_decides(book, [:pass, :play(:ember)], [2, 2, 2, 4, 4, 6, 6, 6, 8, 8])
+  var board = decision.view.board
+  board.apply(decision.move(), book)
+  expect review_lines(2, Record { board, decisions: [decision] }) == [
+    "--- Review of round 2 ---",
+    legend,
+    "",
+    "Turn 1. Inti held 2 2 2 4 4 6 6 6 8 8.",
+    "  You showed no 3, by passing.",
+    "  +2.2 Puma      [6] 7  8           counts on your 7 (over 99%)",
+    "  -1.1 Valley    [6] 3  2  1        dead end: you showed no 3",
+    "  Inti began Puma with a 6, as it was worth the most.",
+    "  In the end, Puma went unfinished.",
+    "",
+  ]
+}
+
+test "the review says when a better-rated play was turned down for your sake" {
+  // Inti can't finish Snowmelt or Valley. Snowmelt risks more points, but doesn't call you for a 3.
+  book: List<Tune> = [:ember, :valley, :snowmelt]
+  decision = inti_decides(book, [:pass, :play(:ember)], [2, 2, 2, 2, 2, 2, 6, 6, 8, 8])
+  expect decision.move() == :play(:snowmelt)
+  expect reason(decision) == "Valley would call you for a missing note"
+}
+
+test "the review tells what your choice of tune showed, and what a play would drop" {
+  book: List<Tune> = [:ember, :dawn, :puma]
+  called = inti_decides(book, [:play(:ember), :play(:dawn)], [4, 4, 4, 4, 6, 6, 6, 8, 8, 8])
+  expect workings(called)[0] == "  You hinted at 1, by choice of tune."
+  expect workings(called).last() == "         and drops Ember"
+  expect lack_line(Lack { seat: :you, note: 1, shown_by: :play(:orchid) })
+    == "You showed no 1, by beginning Orchid when called."
+}

@@ -12,6 +12,7 @@ the face-up tunes a note at a time. Your rivals Killa and Wayra want them too.
   There are six cards of each note, and four from each half aren't dealt.
 
 Type a tune's letter to play on it, or one of these:
+  hint      weigh your plays as Inti would, from what you can see
   review    explain Inti's decisions in the last round, or another, as in: review 2
   table     show the table again
   help      show these rules

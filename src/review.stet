@@ -114,3 +114,9 @@ pub fn review_lines(number: Int, record: Record) -> List<Text> {
 
   lines + [""]
 }
+
+// Advises the human player, by a decision that was made from their own view.
+pub fn hint_lines(decision: Decision) -> List<Text> {
+  plan = decision.plans.first() else return ["You have no legal play."]
+  ["{legend}"] + workings(decision) + ["In your seat, Inti would play on {plan.phrase.tune.title}."]
+}

@@ -3,11 +3,12 @@ import ./display
 import ./game { Game, rounds_per_game }
 import ./phrase { Move }
 import ./review
+import ./strategy { decide }
 import ./tunes { Tune }
 
 const help: Str = embed "help.txt"
 
-type Command = proceed | move(Move) | review(round: Int?) | table | help | quit | unknown
+type Command = proceed | move(Move) | review(round: Int?) | hint | table | help | quit | unknown
 
 fn parse(line: Str) -> Command {
   words = line.lower_ascii()
@@ -16,6 +17,7 @@ fn parse(line: Str) -> Command {
     ["pass"] => :move(:pass)
     ["review"] => :review(none)
     ["review", number] => if number.to_int() is some(round) { :review(round) } else { :unknown }
+    ["hint"] => :hint
     ["table"] => :table
     ["help" | "h" | "?"] => :help
     ["quit" | "q"] => :quit
@@ -46,6 +48,7 @@ pub fn Session.respond(edit self, line: Str) {
     :proceed => @proceed()
     :move(move) => @play(move)
     :review(round) => @show_review(round)
+    :hint => @show_hint()
     :table => @show_position()
     :help => @show_help()
     :quit => @has_ended = true
@@ -59,6 +62,11 @@ fn Session.say(edit self, lines: [Text]) { @output.extend(lines) }
 
 fn Session.show_help(edit self) {
   for line in help.lines() { @output.push(line) }
+}
+
+fn Session.show_hint(edit self) {
+  if @game.stage() != :your_turn { return @say(["The round is over."]) }
+  @say(review.hint_lines(decide(@game.your_view())))
 }
 
 // With no round named, this shows the latest one that is over.

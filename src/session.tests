@@ -70,6 +70,23 @@ test "a round can be reviewed only once it's over, and from then on" {
     == "The rounds are 1 to 4."
 }
 
+test "a hint names a legal play, and doesn't make it" {
+  var session = Session.new(each(0..5))
+  while session.game.stage() == :your_turn {
+    view = session.game.your_view()
+    reply = reply_to(edit session, "hint")
+    expect session.game.your_view() == view
+
+    advice = reply[reply.size - 2]
+    title = advice.strip_prefix("In your seat, Inti would play on ")
+    if title is none { expect advice == "You have no legal play." }
+    session.respond((title else "pass").trim_suffix("."))
+    expect session.game.board() != view.board
+  }
+
+  expect reply_to(edit session, "hint")[0] == "The round is over."
+}
+
 test "any line gets an answer" (seed: Int, lines: List<Text>) {
   var session = Session.new(seed)
   for line in lines {

@@ -45,29 +45,29 @@ pub fn prompt(view: View) -> Text {
   }
 }
 
-fn move_line(turn: Turn) -> Text {
-  phrase = turn.played_on else return "{turn.seat.title} passed."
-  played = "{turn.seat.title} {action(turn.seat, phrase)}"
-  if phrase.remaining().size > 1 { return "{played}." }
-  "{played}, and finished it: {phrase.tune.points()} points to {pair_name(turn.seat.pair)}!"
+fn move_lines(turn: Turn) -> List<Text> {
+  phrase = turn.played_on else return ["{turn.seat.title} passed."]
+  played = "{turn.seat.title} {action(turn.seat, phrase)}."
+  if phrase.remaining().size > 1 { return [played] }
+  [played, "  Finished! That's {phrase.tune.points()} points to {pair_name(turn.seat.pair)}."]
 }
 
 // Tells of the board's latest turn.
 pub fn turn_lines(board: Board) -> List<Text> {
   turn = board.turns.last() else panic("a turn has been taken")
-  var lines: List<Text> = [move_line(turn)]
+  var lines = move_lines(turn)
   if board.gone_out() is some(seat) {
     return lines + ["{seat.title} went out: {going_out_bonus} points to {pair_name(seat.pair)}!"]
-  }
-
-  if not turn.lacks.is_empty() {
-    verb = if turn.seat == :you { "you have" } else { "{turn.seat.title} has" }
-    lines.push("  That shows {verb} no {note_series(turn.lacks, "or")}.")
   }
 
   dropped = turn.stumbled_on.filter(phrase => not turn.faded.any(gone => gone.tune == phrase.tune))
   if not dropped.is_empty() {
     lines.push("  A stumble! Anyone may pick up {titles(dropped)}.")
+  }
+
+  if not turn.lacks.is_empty() {
+    verb = if turn.seat == :you { "you have" } else { "{turn.seat.title} has" }
+    lines.push("  That shows {verb} no {note_series(turn.lacks, "or")}.")
   }
 
   if not turn.faded.is_empty() {

@@ -39,9 +39,10 @@ test "the prompt fits the number of choices" {
 test "a stumble and a takeover are told" {
   moves: List<Move> = [:play(:ember), :play(:orchid), :play(:ember), :play(:orchid), :pass]
   expect turn_lines(after(moves))
-    == ["You passed.", "  That shows you have no 1.", "  A stumble! Anyone may pick up Ember."]
+    == ["You passed.", "  A stumble! Anyone may pick up Ember.", "  That shows you have no 1."]
   expect turn_lines(after(moves + [Move.play(:ember)])) == [
-    "Killa took over Ember with a 1, and finished it: 3 points to Killa and Wayra!",
+    "Killa took over Ember with a 1.",
+    "  Finished! That's 3 points to Killa and Wayra.",
     "  A stumble! Anyone may pick up Orchid.",
     "  Turned up: Llama.",
   ]

@@ -28,6 +28,10 @@ pub type Board {
   pub readonly lacks: List<Lack> = [],
   pub readonly turns: List<Turn> = [],
 }
+  // No tune is turned up twice, so it can't score twice that way.
+  claim every i in 0..@phrases.size {
+    every j in 0..i { @phrases[i].tune != @phrases[j].tune }
+  }
 
 // Tunes are turned up in the order of `book`, which the board doesn't keep, since it's face down.
 pub fn Board.new(leader: Seat, book: [Tune]) -> Board {
@@ -83,8 +87,40 @@ pub fn Board.left_unanswered(self, move: Move) -> List<Phrase> {
   @phrases.filter(phrase => phrase.calls(@to_play) and move != :play(phrase.tune))
 }
 
+// The phrase that's played on gains one note, and no other gains any. One that has scored stays as
+// it is, and one that scores now goes to the player's pair.
+pub spec fn is_step(before: [Phrase], after: [Phrase], seat: Seat, move: Move) -> Bool {
+  before.size <= after.size
+    and (every i in before.size..after.size { after[i].sounded == 0 })
+    and every i in 0..before.size {
+      after[i].tune == before[i].tune
+        and after[i].sounded
+          == before[i].sounded + (if move == :play(before[i].tune) { 1 } else { 0 })
+        and if before[i].status is :scored(_) {
+          after[i] == before[i]
+        } else {
+          after[i].status != :scored(seat.rival().pair)
+        }
+    }
+}
+
 // Makes a move that the rules allow, which only a holder of the player's hand can check.
 pub fn Board.apply(edit self, move: Move, book: [Tune]) {
+  claim is_step(old @phrases, @phrases, old @to_play, move)
+
+  // The board records exactly the lacks that the move shows, and forgets none.
+  claim every lack in @lacks {
+    (old @lacks).has(lack)
+      or (lack.seat == old @to_play and any phrase in old @phrases {
+        (old self).shows_lack(move, phrase) and phrase.next_note() == lack.note
+      })
+  }
+
+  claim every lack in old @lacks { @lacks.has(lack) }
+  claim every phrase in old @phrases {
+    if (old self).shows_lack(move, phrase) { @has_shown_lack(old @to_play, phrase.next_note()) }
+  }
+
   seat = @to_play
   played_on = @phrases.first_where(phrase => move == :play(phrase.tune))
   stumbled_on = @left_unanswered(move)

@@ -49,6 +49,15 @@ pub fn Phrase.calls(self, seat: Seat) -> Bool {
 // Returns the phrase as it stands after a player's move, whether on this phrase or another.
 pub fn Phrase.after(self, seat: Seat, move: Move) -> Phrase {
   require move != :play(@tune) or @is_offered_to(seat)
+  claim result.tune == @tune
+  claim result.sounded == @sounded + if move == :play(@tune) { 1 } else { 0 }
+  claim if not @is_face_up() { result == self }
+  claim if @is_face_up() and result.status is :scored(pair) { pair == seat.pair }
+
+  // A player who doesn't answer leaves the phrase to their rival, and nothing else lets a rival in.
+  claim if @status == :held(seat.pair) and move != :play(@tune) {
+    result.is_offered_to(seat.rival()) == seat.owns(@tune.notes[@sounded])
+  }
 
   if move == :play(@tune) {
     sounded = @sounded + 1
@@ -66,5 +75,8 @@ pub fn Phrase.fade(edit self) {
 }
 
 pub fn Phrase.points_for(self, pair: Pair) -> Int {
+  claim result == 0 or (result == @tune.notes.size and @sounded == result)
+  claim if @status is :scored(winner) { (result > 0) == (pair == winner) }
+
   if @status == :scored(pair) { @tune.points() } else { 0 }
 }

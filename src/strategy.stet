@@ -21,6 +21,8 @@ pub type Outlook =
   | player_lacks(Note)
 
 pub fn Outlook.chance(self) -> F64 {
+  claim if self is :partner_lacks(_) { result == 0.0 }
+
   match self {
     :finishes | :in_hand => 1.0
     :counts_on(_, chance) => chance
@@ -47,6 +49,8 @@ pub fn Decision.move(self) -> Move {
 type Planner { view: View, partner: Guess, rivals: List<(Seat, Guess)> }
 
 fn Planner.new(view: View) -> Planner {
+  claim identical(result.view, view)
+
   seat = view.seat()
   Planner {
     view,
@@ -61,12 +65,12 @@ fn share_of(seat: Seat, notes: [Note]) -> List<Note> { notes.filter(note => seat
 fn Planner.outlook(self, hand: [Note], notes: [Note]) -> Outlook {
   if notes.is_empty() { return :finishes }
   seat = @view.seat()
-  needed = share_of(seat.partner(), notes)
-  if needed.first_where(note => @view.board.has_shown_lack(seat.partner(), note)) is some(note) {
+  if notes.first_where(note => @view.board.has_shown_lack(seat.partner(), note)) is some(note) {
     return :partner_lacks(note)
   }
 
   if missing_from(hand, share_of(seat, notes)) is some(note) { return :player_lacks(note) }
+  needed = share_of(seat.partner(), notes)
   if needed.is_empty() { return :in_hand }
   chance = @partner.chance_of(needed)
   if chance == 0.0 { :partner_is_short } else { :counts_on(needed, chance) }
@@ -101,7 +105,27 @@ fn Planner.worth_after(self, hand: [Note], move: Move) -> F64 {
   total
 }
 
+// Says whether the player's partner has shown that they lack the note at this place in the tune.
+spec fn partner_showed_lack(view: View, phrase: Phrase, at: Int) -> Bool {
+  phrase.tune.notes.get(at) is some(note) and view.board.has_shown_lack(view.seat().partner(), note)
+}
+
+// The plan counts on no note that the partner has shown they lack, and if its tune needs one later,
+// it knows that the pair can't finish.
+spec fn respects_shown_lacks(view: View, plan: Plan) -> Bool {
+  (if plan.outlook is :counts_on(notes, _) {
+    every note in notes { not view.board.has_shown_lack(view.seat().partner(), note) }
+  })
+    and every at in plan.phrase.sounded + 1..plan.phrase.tune.notes.size {
+      if partner_showed_lack(view, plan.phrase, at) { plan.outlook is :partner_lacks(_) }
+    }
+}
+
 fn Planner.plan(self, phrase: Phrase) -> Plan {
+  claim result.phrase == phrase
+  claim respects_shown_lacks(@view, result)
+  claim result.strands_partner == partner_showed_lack(@view, phrase, phrase.sounded + 1)
+
   var hand = copy @view.hand
   _ = hand.remove(hand.find(phrase.next_note()) else panic("a legal play's note is in hand"))
   rest = phrase.remaining()[1..]
@@ -114,9 +138,32 @@ fn Planner.plan(self, phrase: Phrase) -> Plan {
   }
 }
 
-pub fn decide(view: View) -> Decision {
+// Puts the plans in order of gain, but those that strand the partner last.
+fn ranked(plans: [Plan]) -> List<Plan> {
+  claim result.is_empty() == plans.is_empty()
+  claim every plan in result {
+    any other in plans { identical(plan, other) }
+  }
+
+  claim if result.first() is some(best) and best.strands_partner {
+    every plan in plans { plan.strands_partner }
+  }
+
+  by_gain = plans.sorted_by(plan => -plan.gain)
+  by_gain.filter(plan => not plan.strands_partner) + by_gain.filter(plan => plan.strands_partner)
+}
+
+pub fn decide(view: View) -> Decision uses nothing {
+  claim view.refusal(result.move()) is none
+  claim every plan in result.plans { view.playable().has(plan.phrase) }
+  claim every plan in result.plans { respects_shown_lacks(view, plan) }
+
+  // The partner is called for a note that they lack only if every legal play would call for one.
+  claim if result.plans.first() is some(chosen)
+      and partner_showed_lack(view, chosen.phrase, chosen.phrase.sounded + 1) {
+    every phrase in view.playable() { partner_showed_lack(view, phrase, phrase.sounded + 1) }
+  }
+
   planner = Planner.new(view)
-  plans = view.playable().map(phrase => planner.plan(phrase)).sorted_by(plan => -plan.gain)
-  safe = plans.filter(plan => not plan.strands_partner)
-  Decision { view, plans: safe + plans.filter(plan => plan.strands_partner) }
+  Decision { view, plans: ranked(view.playable().map(phrase => planner.plan(phrase))) }
 }

@@ -39,5 +39,12 @@ pub fn View.refusal(self, move: Move) -> Refusal? {
 
 // Lists the phrases that the player may play on. If there are none, they have to pass.
 pub fn View.playable(self) -> List<Phrase> {
+  claim every phrase in result { @refusal(:play(phrase.tune)) is none }
+  claim every phrase in @board.phrases {
+    if @refusal(:play(phrase.tune)) is none { result.has(phrase) }
+  }
+
+  claim result.is_empty() == (@refusal(:pass) is none)
+
   @board.phrases.filter(phrase => @refusal(:play(phrase.tune)) is none)
 }

@@ -12,7 +12,7 @@ pub const going_out_bonus = 3
 // A note that a player has shown they lack. Nobody draws cards, so it stays true all round.
 pub data Lack { seat: Seat, note: Note, shown_by: Move }
 
-// What one move did. Its phrases are as they stood before the move.
+// What one move did. Each phrase is as it stood just before it was played on, dropped or faded.
 pub data Turn {
   seat: Seat,
   played_on: Phrase?,  // This is none for a pass.

@@ -70,8 +70,8 @@ pub fn turn_lines(board: Board) -> List<Text> {
     lines.push("  That shows {verb} no {note_series(turn.lacks, "or")}.")
   }
 
-  if not turn.faded.is_empty() {
-    lines.push("  {titles(turn.faded)} faded, as nobody can play on.")
+  for phrase in turn.faded {
+    lines.push("  {phrase.tune.title} faded, as nobody has {one(phrase.next_note())}.")
   }
 
   if not turn.turned_up.is_empty() {

@@ -52,7 +52,9 @@ test "faded tunes are told, and so is the end of the book" {
   expect turn_lines(after([:pass, :pass])) == [
     "Killa passed.",
     "  That shows Killa has no 1, 3 or 5.",
-    "  Ember, Dawn and Orchid faded, as nobody can play on.",
+    "  Ember faded, as nobody has a 3.",
+    "  Dawn faded, as nobody has a 1.",
+    "  Orchid faded, as nobody has a 5.",
     "  Turned up: Kantu.",
   ]
   expect turn_lines(after(List.filled(8, Move.pass))).last() == "No tunes are left."

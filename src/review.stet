@@ -63,9 +63,8 @@ fn plan_lines(view: View, plan: Plan) -> List<Text> {
   lines
 }
 
-// Says why the first plan was ranked first.
+// Says why Inti ranked the first plan first.
 fn reason(decision: Decision) -> Text {
-  seat = decision.view.seat()
   [best, second, ..] = decision.plans else {
     return if decision.plans.is_empty() {
       "there was no legal play"
@@ -75,7 +74,7 @@ fn reason(decision: Decision) -> Text {
   }
 
   if decision.plans.first_where(plan => plan.gain > best.gain) is some(avoided) {
-    return "{avoided.phrase.tune.title} would call {name_of(seat.partner())} for a missing note"
+    return "{avoided.phrase.tune.title} calls for a note you lack"
   }
 
   if second.gain == best.gain { "no play was worth more" } else { "it was worth the most" }

@@ -37,7 +37,7 @@ test "the review says when a better-rated play was turned down for your sake" {
   book: List<Tune> = [:ember, :valley, :snowmelt]
   decision = inti_decides(book, [:pass, :play(:ember)], [2, 2, 2, 2, 2, 2, 6, 6, 8, 8])
   expect decision.move() == :play(:snowmelt)
-  expect reason(decision) == "Valley would call you for a missing note"
+  expect reason(decision) == "Valley calls for a note you lack"
 }
 
 test "the review tells what your choice of tune showed, and what a play would drop" {

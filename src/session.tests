@@ -1,3 +1,5 @@
+import random
+
 expect parse("  Ember ") == :move(:play(:ember))
 expect parse("E") == :move(:play(:ember))
 expect parse("e e") == :unknown
@@ -86,6 +88,23 @@ test "a hint names a legal play, and doesn't make it" {
 
   expect reply_to(edit session, "hint")[0] == "The round is over."
 }
+
+fn expect_round_fits_80_columns(seed: Int) {
+  var session = Session.new(seed), rng = random.stream(seed, 1)
+  while session.game.stage() == :your_turn {
+    session.respond("hint")
+    session.respond(rng.choice(session.game.your_view().playable())?.tune.name else "pass")
+  }
+
+  session.respond("review")
+  for line in session.take_output() { expect line.size <= 80 }
+}
+
+test "any round can be played, advised on and reviewed, within 80 columns" (seed: Int) {
+  expect_round_fits_80_columns(seed)
+}
+
+test "a round that once overflowed 80 columns" { expect_round_fits_80_columns(21) }
 
 test "any line gets an answer" (seed: Int, lines: List<Text>) {
   var session = Session.new(seed)

@@ -99,10 +99,20 @@ fn Planner.worth(self, hand: [Note], phrase: Phrase) -> F64 {
   lead * F64(phrase.tune.points()) * discount_per_note.powi(notes.size)
 }
 
+// The partner can answer only one call, so any others that they face are valued as dropped.
 fn Planner.worth_after(self, hand: [Note], move: Move) -> F64 {
-  var total = 0.0
-  for phrase in @view.board.face_up() { total += @worth(hand, phrase.after(@view.seat(), move)) }
-  total
+  seat = @view.seat()
+  var total = 0.0, best_answer = 0.0
+  for before in @view.board.face_up() {
+    phrase = before.after(seat, move)
+    unanswered = @worth(hand, phrase.after(seat.partner(), :pass))
+    total += unanswered
+    if phrase.calls(seat.partner()) {
+      best_answer = max(best_answer, @worth(hand, phrase) - unanswered)
+    }
+  }
+
+  total + best_answer
 }
 
 // Says whether the player's partner has shown that they lack the note at this place in the tune.

@@ -41,6 +41,16 @@ test "the partner prefers a tune whose own notes it holds" {
   expect decide(View { hand: [4, 4, 4, 4, 6, 6, 6, 8, 8, 8], board }).move() == :play(:puma)
 }
 
+test "a second call is worth less, since you can answer only one" {
+  // Island calls you again after your 1, and Ember doesn't after your 3.
+  book: List<Tune> = [:island, :ember, :puma]
+  hand: List<Note> = [4, 4, 4, 4, 6, 6, 6, 8, 8, 8]
+  second_call = inti_decides(book, [:play(:island), :play(:ember)], hand).plans[0]
+  only_call = inti_decides(book, [:play(:ember), :play(:island)], hand).plans[0]
+  expect second_call.phrase.tune == :puma and only_call.phrase.tune == :puma
+  expect second_call.gain < 0.0 < only_call.gain
+}
+
 // Plays a round in which we decide and the rivals play at random, and returns our lead.
 fn lead_over_random_rivals(leader: Seat, edit rng: Rng) -> Int {
   var round = Round.deal(leader, edit rng)

@@ -108,6 +108,13 @@ pub spec fn is_step(before: [Phrase], after: [Phrase], seat: Seat, move: Move) -
 pub fn Board.apply(edit self, move: Move, book: [Tune]) {
   claim is_step(old @phrases, @phrases, old @to_play, move)
 
+  // A call that goes unanswered is offered to the rival, unless the phrase fades.
+  claim every i, phrase in old @phrases {
+    if phrase.calls(old @to_play) and move != :play(phrase.tune) {
+      @phrases[i].status == :faded or @phrases[i].is_offered_to((old @to_play).rival())
+    }
+  }
+
   // The board records exactly the lacks that the move shows, and forgets none.
   claim every lack in @lacks {
     (old @lacks).has(lack)

@@ -19,3 +19,14 @@ are worth the owner's look:
 5. My partner never sees my hand.
 6. My partner never counts on a note that I have shown I lack, and I really do lack every such note.
 7. I always have a legal move, and every round ends.
+
+## Other rules that a player would notice
+- Play goes you, Killa, Inti, Wayra, and the rounds are led in that order. Equal totals are a draw.
+- A player who is called by two phrases can answer only one, and stumbles on the other.
+- A pair may pick up a phrase that it dropped itself, if the rivals haven't.
+- A tune whose first note is known to be gone is skipped, and never turned up.
+- A tune may be typed by its whole name, and `pass` may be typed. Case doesn't matter.
+- The rivals reason as Inti does, each from their own view. A hint uses only yours.
+- A seed fixes all four deals, whatever is played. Nothing is saved.
+- `quit` and the end of the input exit with 0, input that can't be read with 1, and a bad option
+  with 2.

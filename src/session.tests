@@ -113,3 +113,41 @@ test "any line gets an answer" (seed: Int, lines: List<Text>) {
     if session.has_ended { break }
   }
 }
+
+// Types each line of `input` in a new game, and returns the reply to the last.
+fn last_reply(seed: Int, input: Str) -> List<Text> {
+  var session = Session.new(seed), reply = List<Text>()
+  for line in input.lines() { reply = reply_to(edit session, line) }
+  reply
+}
+
+test "the hint spends your last card on the tune that it finishes" {
+  hint = last_reply(826, "i\ni\nr\nr\ng\nx\nl\nm\nm\nhint")
+  expect hint.has("In your seat, Inti would play on Ember.")
+  expect hint[2] == "  +3.0 Ember      3  2 [1]          finishes it"
+}
+
+test "a last card is rated at the points that it scores, whatever it drops" {
+  expect last_reply(1418, "o\n\no\np\n\ni\nk\ne\nw\nhint")[3..] == [
+    "  +4.0 Valley     6  3  2 [1]       finishes it",
+    "         and drops Weaver and River",
+    "  +3.0 Ember      3  2 [1]          finishes it",
+    "         and drops Weaver and River",
+    "  +0.0 Alpaca     2 [1] 4  3        dead end: you would be a 3 short",
+    "         and drops Weaver and River",
+    "In your seat, Inti would play on Valley.",
+    "Which tune: v, a or e?",
+  ]
+}
+
+test "an early hint weighs what each play would drop" {
+  expect last_reply(5, "i\nhint")[1..] == [
+    "  Inti hinted at 8, by choice of tune.",
+    "  +5.1 Island     1 [3] 6  5  4     counts on Inti's 6 and 4 (93%)",
+    "         and drops Bells",
+    "  +4.2 Bells      8 [7] 8           counts on Inti's 8 (96%)",
+    "         and drops Island",
+    "In your seat, Inti would play on Island.",
+    "Which tune: i or b?",
+  ]
+}

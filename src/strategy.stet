@@ -163,6 +163,11 @@ fn ranked(plans: [Plan]) -> List<Plan> {
   by_gain.filter(plan => not plan.strands_partner) + by_gain.filter(plan => plan.strands_partner)
 }
 
+// The points that one more note would score on this phrase.
+spec fn points_at_stake(phrase: Phrase) -> Int {
+  if phrase.sounded + 1 == phrase.tune.notes.size { phrase.tune.notes.size } else { 0 }
+}
+
 pub fn decide(view: View) -> Decision uses nothing {
   claim view.refusal(result.move()) is none
   claim every plan in result.plans { view.playable().has(plan.phrase) }
@@ -172,6 +177,11 @@ pub fn decide(view: View) -> Decision uses nothing {
   claim if result.plans.first() is some(chosen)
       and partner_showed_lack(view, chosen.phrase, chosen.phrase.sounded + 1) {
     every phrase in view.playable() { partner_showed_lack(view, phrase, phrase.sounded + 1) }
+  }
+
+  // No other play of a last card would score more.
+  claim if view.hand.size == 1 and result.plans.first() is some(chosen) {
+    every phrase in view.playable() { points_at_stake(phrase) <= points_at_stake(chosen.phrase) }
   }
 
   planner = Planner.new(view)

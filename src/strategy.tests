@@ -1,5 +1,5 @@
 import random { Rng }
-import ./board { Board }
+import ./board { Board, going_out_bonus }
 import ./round { Round }
 import ./tunes { Tune }
 
@@ -72,4 +72,41 @@ test "the strategy wins at least four games in five against random play" {
   }
 
   expect wins >= 20
+}
+
+// Calls `inspect` before each turn of a round of random moves.
+fn each_position(seed: Int, leader: Seat, inspect: fn(Round)) {
+  var rng = random.new(seed)
+  var round = Round.deal(leader, edit rng)
+  while not round.board.is_over() {
+    inspect(round)
+    choice = rng.choice(round.view().playable())
+    round.play(choice.map(phrase => Move.play(phrase.tune)) else Move.pass)
+  }
+}
+
+// Makes a move that goes out, and returns what it adds to the player's score beside the bonus.
+fn points_from_last_card(round: Round, move: Move) -> Int {
+  pair = round.board.to_play.pair
+  var ended = round
+  ended.play(move)
+  ended.board.score(pair) - round.board.score(pair) - going_out_bonus
+}
+
+test "a last card is rated and ranked by what it really scores" (seed: Int, leader: Seat) {
+  each_position(seed, leader, round => {
+    view = round.view()
+    if view.hand.size > 1 { return }
+    plans = decide(view).plans
+    for plan in plans {
+      expect plan.gain == F64(points_from_last_card(round, :play(plan.phrase.tune)))
+    }
+
+    // The sort is stable, so equal plays keep the table's order.
+    expect plans.map(plan => plan.phrase) == view.playable().sorted_by(phrase => {
+      partner = view.seat().partner()
+      strands = phrase.remaining().get(1) is some(next) and view.board.has_shown_lack(partner, next)
+      (strands, -points_from_last_card(round, :play(phrase.tune)))
+    })
+  })
 }

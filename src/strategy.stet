@@ -115,6 +115,16 @@ fn Planner.worth_after(self, hand: [Note], move: Move) -> F64 {
   total + best_answer
 }
 
+// Rates a play on this phrase, which leaves the player with `hand`.
+fn Planner.gain(self, hand: [Note], phrase: Phrase) -> F64 {
+  seat = @view.seat()
+  move = Move.play(phrase.tune)
+
+  // Going out ends the round, so only this card can still score. Any play would earn the bonus.
+  if hand.is_empty() { return F64(phrase.after(seat, move).points_for(seat.pair)) }
+  @worth_after(hand, move) - @worth_after(@view.hand, :pass)
+}
+
 // Says whether the player's partner has shown that they lack the note at this place in the tune.
 spec fn partner_showed_lack(view: View, phrase: Phrase, at: Int) -> Bool {
   phrase.tune.notes.get(at) is some(note) and view.board.has_shown_lack(view.seat().partner(), note)
@@ -131,10 +141,16 @@ spec fn respects_shown_lacks(view: View, plan: Plan) -> Bool {
     }
 }
 
+// The points that one more note would score on this phrase.
+spec fn points_at_stake(phrase: Phrase) -> Int {
+  if phrase.sounded + 1 == phrase.tune.notes.size { phrase.tune.notes.size } else { 0 }
+}
+
 fn Planner.plan(self, phrase: Phrase) -> Plan {
   claim result.phrase == phrase
   claim respects_shown_lacks(@view, result)
   claim result.strands_partner == partner_showed_lack(@view, phrase, phrase.sounded + 1)
+  claim if @view.hand.size == 1 { result.gain == F64(points_at_stake(phrase)) }
 
   var hand = copy @view.hand
   _ = hand.remove(hand.find(phrase.next_note()) else panic("a legal play's note is in hand"))
@@ -144,7 +160,7 @@ fn Planner.plan(self, phrase: Phrase) -> Plan {
     phrase,
     outlook: @outlook(hand, rest),
     strands_partner: rest.first() is some(next) and @view.board.has_shown_lack(partner, next),
-    gain: @worth_after(hand, :play(phrase.tune)) - @worth_after(@view.hand, :pass),
+    gain: @gain(hand, phrase),
   }
 }
 
@@ -159,13 +175,12 @@ fn ranked(plans: [Plan]) -> List<Plan> {
     every plan in plans { plan.strands_partner }
   }
 
+  claim if result.first() is some(best) {
+    every plan in plans { plan.strands_partner or not plan.gain > best.gain }
+  }
+
   by_gain = plans.sorted_by(plan => -plan.gain)
   by_gain.filter(plan => not plan.strands_partner) + by_gain.filter(plan => plan.strands_partner)
-}
-
-// The points that one more note would score on this phrase.
-spec fn points_at_stake(phrase: Phrase) -> Int {
-  if phrase.sounded + 1 == phrase.tune.notes.size { phrase.tune.notes.size } else { 0 }
 }
 
 pub fn decide(view: View) -> Decision uses nothing {
@@ -179,11 +194,20 @@ pub fn decide(view: View) -> Decision uses nothing {
     every phrase in view.playable() { partner_showed_lack(view, phrase, phrase.sounded + 1) }
   }
 
-  // No other play of a last card would score more.
+  // A last card is rated at what it scores, and no other play of it would score more.
+  claim if view.hand.size == 1 {
+    every plan in result.plans { plan.gain == F64(points_at_stake(plan.phrase)) }
+  }
+
   claim if view.hand.size == 1 and result.plans.first() is some(chosen) {
     every phrase in view.playable() { points_at_stake(phrase) <= points_at_stake(chosen.phrase) }
   }
 
   planner = Planner.new(view)
-  Decision { view, plans: ranked(view.playable().map(phrase => planner.plan(phrase))) }
+  plans = view.playable().map(phrase => planner.plan(phrase))
+  prove if view.hand.size == 1 {
+    every plan in plans { plan.gain == F64(points_at_stake(plan.phrase)) }
+  }
+
+  Decision { view, plans: ranked(plans) }
 }

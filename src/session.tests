@@ -122,9 +122,17 @@ fn last_reply(seed: Int, input: Str) -> List<Text> {
 }
 
 test "the hint spends your last card on the tune that it finishes" {
-  hint = last_reply(826, "i\ni\nr\nr\ng\nx\nl\nm\nm\nhint")
-  expect hint.has("In your seat, Inti would play on Ember.")
-  expect hint[2] == "  +3.0 Ember      3  2 [1]          finishes it"
+  input = "i\ni\nr\nr\ng\nx\nl\nm\nm\nhint"
+  expect last_reply(826, input)[2..] == [
+    "  +3.0 Ember      3  2 [1]          finishes it",
+    "  +0.0 Xauxa      6  5  2 [1] 2     dead end: you would go out first",
+    "  +0.0 Dawn      [1] 2  3  4        dead end: Inti showed no 4",
+    "In your seat, Inti would play on Ember.",
+    "Which tune: x, d or e?",
+  ]
+
+  expect last_reply(826, "{input}\ne")
+    .has("=== Round 1 is over: you and Inti 17, Killa and Wayra 11 ===")
 }
 
 test "a last card is rated at the points that it scores, whatever it drops" {
@@ -138,6 +146,36 @@ test "a last card is rated at the points that it scores, whatever it drops" {
     "In your seat, Inti would play on Valley.",
     "Which tune: v, a or e?",
   ]
+}
+
+test "a last card that calls for a note that Inti lacks comes last" {
+  expect last_reply(682, "k\n\ni\ng\nj\nx\nu\nc\ni\nhint")[3..] == [
+    "  +0.0 Dawn       1  2 [3] 4        dead end: you would go out first",
+    "  +0.0 Journey    4  1  2 [3] 6  5  dead end: Inti showed no 6",
+    "In your seat, Inti would play on Dawn.",
+    "Which tune: j or d?",
+  ]
+}
+
+test "any other dead end is given ahead of going out, and equal plays keep the table's order" {
+  expect last_reply(257, "e\n\n\n\n\nr\nr\nv\no\nw\nhint")[3..] == [
+    "  +0.0 River      5  8  7  6 [3] 4  dead end: you would go out first",
+    "         and drops Weaver and Yaravi",
+    "  +0.0 Yaravi     4 [3] 4  2  1     dead end: you would be a 1 short",
+    "         and drops Weaver",
+    "  +0.0 Island     1 [3] 6  5  4     dead end: Inti showed no 6",
+    "         and drops Weaver and Yaravi",
+    "In your seat, Inti would play on River.",
+    "Which tune: i, r or y?",
+  ]
+}
+
+test "Inti saves your last card for a tune that it would finish" {
+  review = last_reply(3, "r\n\n\n\n\n\n\nj\ni\n\nreview")
+  turn = review[(review.find("Turn 9. Inti held 4 6.") else panic("no such turn"))..]
+  expect turn[3].ends_with("Snowmelt   8  6  3 [4] 5     counts on your 5 (65%)")
+  expect turn[5].ends_with("Island     1  3 [6] 5  4     dead end: you would go out first")
+  expect turn.has("  Inti took over Snowmelt with a 4, as it was worth the most.")
 }
 
 test "an early hint weighs what each play would drop" {

@@ -141,6 +141,20 @@ spec fn respects_shown_lacks(view: View, plan: Plan) -> Bool {
     }
 }
 
+// Says whether both of the player's pair would still hold a card, once they had played these notes.
+spec fn are_both_still_in(view: View, notes: [Note]) -> Bool {
+  partner = view.seat().partner()
+  notes.count(note => view.seat().owns(note)) < view.hand.size
+    and notes.count(note => partner.owns(note)) < view.board.cards_left(partner)
+}
+
+// If the plan gives its tune any chance, each later note comes before either of the pair goes out.
+spec fn respects_going_out(view: View, plan: Plan) -> Bool {
+  plan.outlook.chance() == 0.0 or every at in plan.phrase.sounded + 1..plan.phrase.tune.notes.size {
+    are_both_still_in(view, plan.phrase.tune.notes[plan.phrase.sounded..at])
+  }
+}
+
 // The points that one more note would score on this phrase.
 spec fn points_at_stake(phrase: Phrase) -> Int {
   if phrase.sounded + 1 == phrase.tune.notes.size { phrase.tune.notes.size } else { 0 }
@@ -187,6 +201,7 @@ pub fn decide(view: View) -> Decision uses nothing {
   claim view.refusal(result.move()) is none
   claim every plan in result.plans { view.playable().has(plan.phrase) }
   claim every plan in result.plans { respects_shown_lacks(view, plan) }
+  claim every plan in result.plans { respects_going_out(view, plan) }
 
   // The partner is called for a note that they lack only if every legal play would call for one.
   claim if result.plans.first() is some(chosen)

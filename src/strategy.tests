@@ -110,3 +110,28 @@ test "a last card is rated and ranked by what it really scores" (seed: Int, lead
     })
   })
 }
+
+// Has this player's pair play the notes one by one, and returns whoever goes out with some to come.
+fn out_too_soon(board: Board, player: Seat, notes: [Note]) -> Seat? {
+  var cards = Seat.all.map(seat => board.cards_left(seat))
+  for at, note in notes {
+    seat = if player.owns(note) { player } else { player.partner() }
+    cards[Int(seat)] -= 1
+    if cards[Int(seat)] == 0 and at + 1 < notes.size { return seat }
+  }
+
+  none
+}
+
+test "no tune is worth anything to a pair that would go out first" (seed: Int, leader: Seat) {
+  each_position(seed, leader, round => {
+    view = round.view()
+    planner = Planner.new(view)
+    for phrase in view.board.face_up() {
+      worth = planner.worth(view.hand, phrase)
+      notes = phrase.remaining()
+      if out_too_soon(view.board, view.seat(), notes) is not none { expect worth <= 0.0 }
+      if out_too_soon(view.board, view.seat().rival(), notes) is not none { expect worth >= 0.0 }
+    }
+  })
+}

@@ -51,6 +51,7 @@ fn outlook_text(seat: Seat, outlook: Outlook) -> Text {
     :partner_lacks(note) => "dead end: {name_of(partner)} showed no {note}"
     :partner_is_short => "dead end: {name_of(partner)} can't have all it needs"
     :player_lacks(note) => "dead end: {name_of(seat)} would be {one(note)} short"
+    :goes_out_first(player) => "dead end: {name_of(player)} would go out first"
   }
 }
 

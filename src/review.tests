@@ -48,3 +48,6 @@ test "the review tells what your choice of tune showed, and what a play would dr
   expect lack_line(Lack { seat: :you, note: 1, shown_by: :play(:orchid) })
     == "You showed no 1, by beginning Orchid when called."
 }
+
+expect outlook_text(each(Seat.you, Seat.inti), :goes_out_first(:inti))
+  == "dead end: Inti would go out first"

@@ -173,8 +173,12 @@ test "any other dead end is given ahead of going out, and equal plays keep the t
 test "Inti saves your last card for a tune that it would finish" {
   review = last_reply(3, "r\n\n\n\n\n\n\nj\ni\n\nreview")
   turn = review[(review.find("Turn 9. Inti held 4 6.") else panic("no such turn"))..]
-  expect turn[3].ends_with("Snowmelt   8  6  3 [4] 5     counts on your 5 (65%)")
-  expect turn[5].ends_with("Island     1  3 [6] 5  4     dead end: you would go out first")
+  expect turn[3..6] == [
+    "  +0.9 Snowmelt   8  6  3 [4] 5     counts on your 5 (65%)",
+    "         and drops Island",
+    "  -1.2 Island     1  3 [6] 5  4     dead end: you would go out first",
+  ]
+
   expect turn.has("  Inti took over Snowmelt with a 4, as it was worth the most.")
 }
 

@@ -19,6 +19,7 @@ pub type Outlook =
   | partner_lacks(Note)         // The partner has shown they lack a note that it needs.
   | partner_is_short            // Too few cards are left for the partner to hold what it needs.
   | player_lacks(Note)
+  | goes_out_first(Seat)  // This one of the pair would end the round before its last note.
 
 pub fn Outlook.chance(self) -> F64 {
   claim if self is :partner_lacks(_) { result == 0.0 }
@@ -26,7 +27,7 @@ pub fn Outlook.chance(self) -> F64 {
   match self {
     :finishes | :in_hand => 1.0
     :counts_on(_, chance) => chance
-    :partner_lacks(_) | :partner_is_short | :player_lacks(_) => 0.0
+    :partner_lacks(_) | :partner_is_short | :player_lacks(_) | :goes_out_first(_) => 0.0
   }
 }
 
@@ -61,19 +62,45 @@ fn Planner.new(view: View) -> Planner {
 
 fn share_of(seat: Seat, notes: [Note]) -> List<Note> { notes.filter(note => seat.owns(note)) }
 
+// Says whether a player with this many cards would have played them all before the last of `notes`.
+fn would_go_out_first(seat: Seat, cards: Int, notes: [Note]) -> Bool {
+  claim if not result {
+    every at in 0..notes.size { notes[..at].count(note => seat.owns(note)) < cards }
+  }
+
+  not notes.is_empty() and notes[..notes.size - 1].count(note => seat.owns(note)) >= cards
+}
+
 // Judges whether the pair could play all of `notes`, if the player were left with `hand`.
 fn Planner.outlook(self, hand: [Note], notes: [Note]) -> Outlook {
   if notes.is_empty() { return :finishes }
   seat = @view.seat()
-  if notes.first_where(note => @view.board.has_shown_lack(seat.partner(), note)) is some(note) {
+  partner = seat.partner()
+  if notes.first_where(note => @view.board.has_shown_lack(partner, note)) is some(note) {
     return :partner_lacks(note)
   }
 
   if missing_from(hand, share_of(seat, notes)) is some(note) { return :player_lacks(note) }
-  needed = share_of(seat.partner(), notes)
-  if needed.is_empty() { return :in_hand }
+  needed = share_of(partner, notes)
   chance = @partner.chance_of(needed)
-  if chance == 0.0 { :partner_is_short } else { :counts_on(needed, chance) }
+  if chance == 0.0 { return :partner_is_short }
+  if would_go_out_first(seat, hand.size, notes) { return :goes_out_first(seat) }
+  if would_go_out_first(partner, @view.board.cards_left(partner), notes) {
+    return :goes_out_first(partner)
+  }
+
+  if needed.is_empty() { :in_hand } else { :counts_on(needed, chance) }
+}
+
+// Returns the chance that the rivals could play all of `notes`.
+fn Planner.rivals_chance(self, notes: [Note]) -> F64 {
+  var chance = 1.0
+  for (rival, guess) in @rivals {
+    if would_go_out_first(rival, @view.board.cards_left(rival), notes) { return 0.0 }
+    chance *= guess.chance_of(share_of(rival, notes))
+  }
+
+  chance
 }
 
 // Estimates the points that a phrase will bring the player's pair, less those for the rivals.
@@ -88,8 +115,7 @@ fn Planner.worth(self, hand: [Note], phrase: Phrase) -> F64 {
 
   notes = phrase.remaining()
   ours = @outlook(hand, notes).chance()
-  var theirs = 1.0
-  for (rival, guess) in @rivals { theirs *= guess.chance_of(share_of(rival, notes)) }
+  theirs = @rivals_chance(notes)
   lead = if we_try_first {
     ours - (1.0 - ours) * theirs * takeover_share
   } else {
@@ -161,8 +187,10 @@ spec fn points_at_stake(phrase: Phrase) -> Int {
 }
 
 fn Planner.plan(self, phrase: Phrase) -> Plan {
+  require phrase.is_offered_to(@view.seat())
   claim result.phrase == phrase
   claim respects_shown_lacks(@view, result)
+  claim respects_going_out(@view, result)
   claim result.strands_partner == partner_showed_lack(@view, phrase, phrase.sounded + 1)
   claim if @view.hand.size == 1 { result.gain == F64(points_at_stake(phrase)) }
 
@@ -170,6 +198,10 @@ fn Planner.plan(self, phrase: Phrase) -> Plan {
   _ = hand.remove(hand.find(phrase.next_note()) else panic("a legal play's note is in hand"))
   rest = phrase.remaining()[1..]
   partner = @view.seat().partner()
+  prove every at in phrase.sounded + 1..phrase.tune.notes.size {
+    phrase.tune.notes[phrase.sounded..at] == [phrase.next_note()] + rest[..at - phrase.sounded - 1]
+  }
+
   Plan {
     phrase,
     outlook: @outlook(hand, rest),

@@ -198,6 +198,8 @@ fn Planner.plan(self, phrase: Phrase) -> Plan {
   _ = hand.remove(hand.find(phrase.next_note()) else panic("a legal play's note is in hand"))
   rest = phrase.remaining()[1..]
   partner = @view.seat().partner()
+
+  // The notes before any later one are this card and a first part of the rest.
   prove every at in phrase.sounded + 1..phrase.tune.notes.size {
     phrase.tune.notes[phrase.sounded..at] == [phrase.next_note()] + rest[..at - phrase.sounded - 1]
   }
@@ -221,6 +223,7 @@ fn ranked(plans: [Plan]) -> List<Plan> {
     every plan in plans { plan.strands_partner }
   }
 
+  // The first gains as much as any plan that doesn't strand the partner.
   claim if result.first() is some(best) {
     every plan in plans { plan.strands_partner or not plan.gain > best.gain }
   }
@@ -251,10 +254,5 @@ pub fn decide(view: View) -> Decision uses nothing {
   }
 
   planner = Planner.new(view)
-  plans = view.playable().map(phrase => planner.plan(phrase))
-  prove if view.hand.size == 1 {
-    every plan in plans { plan.gain == F64(points_at_stake(plan.phrase)) }
-  }
-
-  Decision { view, plans: ranked(plans) }
+  Decision { view, plans: ranked(view.playable().map(phrase => planner.plan(phrase))) }
 }

@@ -1,15 +1,9 @@
 # Notes
 
 ## Open questions about the spec
-The spec is a brief, so the rules of play in README.md are this project's own. Three readings
-are worth the owner's look:
-- **What shows that a player lacks a note?** Only what the rules make certain. You may pass only
-  if you can't play, and may begin a tune only if you can't answer your own pair, as with following
-  suit. Choosing a tune also suggests that you hold its later notes, but that is never taken as sure.
-- **What is "counting on" a note?** The partner gives no chance of finishing to a tune that needs a
-  note you have shown you lack. It may still play on one to shed a card, but it leaves you facing
-  that note only when every legal play would.
-- **When may the review be read?** Only for a round that is over, since it shows the partner's hand.
+- **Should plays that differ only by rounding count as equal?** Ratings are compared exactly, so in
+  about one round in 80, two plays that are worth the same are listed out of the table's order.
+  Most of those come while everyone holds five cards or more, where choices were to stay the same.
 
 ## Rules that must always hold
 1. I only ever hold notes from my own half of the scale.
@@ -19,6 +13,8 @@ are worth the owner's look:
 5. My partner never sees my hand.
 6. My partner never counts on a note that I have shown I lack, and I really do lack every such note.
 7. I always have a legal move, and every round ends.
+8. No plan counts on a note that could only be played after one of the pair has gone out.
+9. With a last card, Inti, the rivals and the hint take the most points that it can score.
 
 ## Other rules that a player would notice
 - Play goes you, Killa, Inti, Wayra, and the rounds are led in that order. Equal totals are a draw.
@@ -27,6 +23,15 @@ are worth the owner's look:
 - A tune whose first note is known to be gone is skipped, and never turned up.
 - A tune may be typed by its whole name, and `pass` may be typed. Case doesn't matter.
 - The rivals reason as Inti does, each from their own view. A hint uses only yours.
+- Choosing a tune suggests that a player holds its later notes, but that is never taken as sure.
+- A pair has no chance of a tune if, playing the rest of it between them, one of the two would play
+  their last card before its last note. Every rating allows for that, for either pair. Such a play
+  reads "dead end: you would go out first", or names Inti, unless another dead end applies.
+- A last card is rated at the points of the tune that it finishes, or +0.0, without the 3 for going
+  out.
+- Plays are listed by rating, and equal ones in the table's order. A play that calls for a note that
+  the partner has shown they lack comes last.
+- A round can be reviewed only once it's over, since the review shows Inti's hand.
 - A seed fixes all four deals, whatever is played. Nothing is saved.
 - `quit` and the end of the input exit with 0, input that can't be read with 1, and a bad option
   with 2.

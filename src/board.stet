@@ -108,6 +108,17 @@ pub spec fn is_step(before: [Phrase], after: [Phrase], seat: Seat, move: Move) -
 pub fn Board.apply(edit self, move: Move, book: [Tune]) {
   claim is_step(old @phrases, @phrases, old @to_play, move)
 
+  // The turn passes on, and only a play takes a card off the player's count.
+  claim @to_play == (old @to_play).next()
+  claim every seat: Seat {
+    (old self).cards_left(seat) - @cards_left(seat)
+      == if seat == old @to_play and any phrase in old @phrases { move == :play(phrase.tune) } {
+        1
+      } else {
+        0
+      }
+  }
+
   // A call that goes unanswered is offered to the rival, unless the phrase fades.
   claim every i, phrase in old @phrases {
     if phrase.calls(old @to_play) and move != :play(phrase.tune) {

@@ -18,9 +18,12 @@ pub type Round {
   }
   // Nobody holds a note that they have shown they lack.
   claim every lack in @board.lacks { not @hands[Int(lack.seat)].has(lack.note) }
+  // The board's count of a player's cards, which every plan relies on, is the size of their hand.
+  claim every seat: Seat { @board.cards_left(seat) == @hands[Int(seat)].size }
 
 fn shuffled_deck(half: Half, edit rng: Rng) -> List<Note> {
   claim every note in result { half.notes.has(note) }
+  claim result.size == half.notes.size * copies_per_note
 
   var deck: List<Note> = half.notes.flat_map(note => List.filled(copies_per_note, note))
   rng.shuffle(edit deck)
@@ -29,6 +32,9 @@ fn shuffled_deck(half: Half, edit rng: Rng) -> List<Note> {
 
 // Each half is dealt to its two players. The cards that are left over stay unseen.
 pub fn Round.deal(leader: Seat, edit rng: Rng) -> Round {
+  claim result.board.to_play == leader
+  claim every seat: Seat { result.hand_of(seat).size == 10 }
+
   odd = shuffled_deck(:odd, edit rng)
   even = shuffled_deck(:even, edit rng)
   var book = copy Tune.all
@@ -41,6 +47,15 @@ pub fn Round.deal(leader: Seat, edit rng: Rng) -> Round {
   ]
 
   Round { hands, board: Board.new(leader, book), book }
+}
+
+// Only claims can call this, so it shows nothing to the game.
+pub spec fn Round.hand_of(self, seat: Seat) -> [Note] { @hands[Int(seat)] }
+
+pub proof fn ends_when_a_hand_or_the_table_is_empty(round: Round) {
+  claim round.board.is_over()
+    == ((any seat: Seat { round.hand_of(seat).is_empty() })
+      or every phrase in round.board.phrases { not phrase.is_face_up() })
 }
 
 // Returns what the player whose turn it is can see.

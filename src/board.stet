@@ -1,5 +1,7 @@
 // All that the whole table can see. A board changes only by the moves that are announced to it, so
 // it can't give away a hand.
+part proofs/board
+
 import ./phrase { Move, Phrase, Status }
 import ./scale { Note, Pair, Seat }
 import ./tunes { Tune }
@@ -35,6 +37,9 @@ pub type Board {
 
 // Tunes are turned up in the order of `book`, which the board doesn't keep, since it's face down.
 pub fn Board.new(leader: Seat, book: [Tune]) -> Board {
+  claim result.to_play == leader and result.lacks.is_empty() and result.turns.is_empty()
+  claim every note: Note { times_sounded(result.phrases, note) == 0 }
+
   var board = Board { to_play: leader }
   _ = board.turn_up(book)
   board
@@ -50,7 +55,13 @@ pub fn Board.has_shown_lack(self, seat: Seat, note: Note) -> Bool {
   @lacks.any(lack => lack.seat == seat and lack.note == note)
 }
 
+pub spec fn times_sounded(phrases: [Phrase], note: Note) -> Int {
+  phrases.sum(phrase => phrase.tune.notes[..phrase.sounded].count(other => other == note))
+}
+
 pub fn Board.copies_played(self, note: Note) -> Int {
+  claim result == times_sounded(@phrases, note)
+
   @phrases.sum(phrase => phrase.tune.notes[..phrase.sounded].count(other => other == note))
 }
 
@@ -58,8 +69,19 @@ pub fn Board.cards_left(self, seat: Seat) -> Int {
   cards_per_hand - @turns.count(turn => turn.seat == seat and turn.played_on is not none)
 }
 
+// All six of the note have been played, or both players of its half have shown they lack it.
+pub spec fn is_known_gone(phrases: [Phrase], lacks: [Lack], note: Note) -> Bool {
+  times_sounded(phrases, note) == 6 or every seat: Seat {
+    if seat.owns(note) {
+      any lack in lacks { lack.seat == seat and lack.note == note }
+    }
+  }
+}
+
 // Says whether everyone can tell that no player holds this note.
 pub fn Board.is_gone(self, note: Note) -> Bool {
+  claim result == is_known_gone(@phrases, @lacks, note)
+
   @copies_played(note) == copies_per_note
     or Seat.all.all(seat => not seat.owns(note) or @has_shown_lack(seat, note))
 }
@@ -104,6 +126,12 @@ pub spec fn is_step(before: [Phrase], after: [Phrase], seat: Seat, move: Move) -
     }
 }
 
+pub spec fn is_sounded(board: Board, seat: Seat, move: Move, note: Note) -> Bool {
+  seat == board.to_play and any phrase in board.phrases {
+    move == :play(phrase.tune) and phrase.tune.notes.get(phrase.sounded) == note
+  }
+}
+
 // Makes a move that the rules allow, which only a holder of the player's hand can check.
 pub fn Board.apply(edit self, move: Move, book: [Tune]) {
   claim is_step(old @phrases, @phrases, old @to_play, move)
@@ -117,6 +145,21 @@ pub fn Board.apply(edit self, move: Move, book: [Tune]) {
       } else {
         0
       }
+  }
+
+  // A phrase fades only when its next note is gone.
+  claim every i, phrase in @phrases {
+    if phrase.status == :faded and (old @phrases).get(i)?.status != Status.faded {
+      is_known_gone(@phrases, @lacks, phrase.tune.notes[phrase.sounded])
+    }
+  }
+
+  // The note that's played is counted, and no other is.
+  claim every note: Note {
+    times_sounded(@phrases, note) - times_sounded(old @phrases, note)
+      == if is_sounded(old self, old @to_play, move, note) { 1 } else { 0 }
+  } by {
+    step_sounds_one_note(old self, @phrases, move, note)
   }
 
   // A call that goes unanswered is offered to the rival, unless the phrase fades.
@@ -152,6 +195,18 @@ pub fn Board.apply(edit self, move: Move, book: [Tune]) {
 
 // Returns the notes that the player hadn't already shown they lack.
 fn Board.record_lacks(edit self, move: Move) -> List<Note> {
+  claim every lack in @lacks {
+    (old @lacks).has(lack)
+      or (lack.seat == @to_play and any phrase in @phrases {
+        (old self).shows_lack(move, phrase) and phrase.next_note() == lack.note
+      })
+  }
+
+  claim (old @lacks).is_prefix_of(@lacks)
+  claim every phrase in @phrases {
+    if (old self).shows_lack(move, phrase) { @has_shown_lack(@to_play, phrase.next_note()) }
+  }
+
   seat = @to_play
   notes: List<Note> = seat.half.notes.filter(note => {
     not @has_shown_lack(seat, note)
@@ -167,6 +222,21 @@ fn Board.is_stuck(self, phrase: Phrase) -> Bool {
 }
 
 fn Board.fade_stuck_phrases(edit self) -> List<Phrase> {
+  claim @phrases.size == old @phrases.size
+  claim every i, phrase in old @phrases {
+    if phrase.is_face_up() and is_known_gone(old @phrases, @lacks, phrase.next_note()) {
+      @phrases[i].status == :faded
+        and @phrases[i].tune == phrase.tune
+        and @phrases[i].sounded == phrase.sounded
+    } else {
+      @phrases[i] == phrase
+    }
+  }
+
+  claim every note: Note {
+    times_sounded(@phrases, note) == times_sounded(old @phrases, note)
+  }
+
   stuck = @phrases.filter(phrase => @is_stuck(phrase))
   for edit phrase in @phrases {
     if stuck.has(phrase) { phrase.fade() }
@@ -178,6 +248,15 @@ fn Board.fade_stuck_phrases(edit self) -> List<Phrase> {
 // Fills the table from the book, skipping tunes that nobody could begin. It keeps as many tunes
 // that open in one half as in the other, or two players could be left with nothing to begin.
 fn Board.turn_up(edit self, book: [Tune]) -> List<Tune> {
+  claim (old @phrases).is_prefix_of(@phrases)
+  claim every i in (old @phrases.size)..@phrases.size {
+    @phrases[i].sounded == 0 and @phrases[i].status == :open
+  }
+
+  claim every note: Note {
+    times_sounded(@phrases, note) == times_sounded(old @phrases, note)
+  }
+
   var turned_up = List<Tune>()
   for tune in book {
     alike = @face_up().count(phrase => phrase.tune.opening_half() == tune.opening_half())

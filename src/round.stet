@@ -1,8 +1,10 @@
 // One deal. The hands and the order of the tunebook are private to this module, which shows a
 // player only their own View.
 import random { Rng }
-import ./board { Board, cards_per_hand, copies_per_note, is_step }
-import ./phrase { Move }
+import ./board {
+  Board, cards_per_hand, copies_per_note, is_known_gone, is_sounded, is_step, times_sounded,
+}
+import ./phrase { Move, Status }
 import ./scale { Half, Note, Seat }
 import ./tunes { Tune }
 import ./view { View }
@@ -20,33 +22,53 @@ pub type Round {
   claim every lack in @board.lacks { not @hands[Int(lack.seat)].has(lack.note) }
   // The board's count of a player's cards, which every plan relies on, is the size of their hand.
   claim every seat: Seat { @board.cards_left(seat) == @hands[Int(seat)].size }
+  // No card is made up, so once all six of a note have been played, nobody holds one.
+  claim every note: Note {
+    times_sounded(@board.phrases, note) + copies_held(@hands, note) <= copies_per_note
+  }
+
+spec fn copies_held(hands: [List<Note>; 4], note: Note) -> Int {
+  hands[0].count(card => card == note)
+    + hands[1].count(card => card == note)
+    + hands[2].count(card => card == note)
+    + hands[3].count(card => card == note)
+}
 
 fn shuffled_deck(half: Half, edit rng: Rng) -> List<Note> {
   claim every note in result { half.notes.has(note) }
   claim result.size == half.notes.size * copies_per_note
+  claim every note: Note {
+    result.count(card => card == note) == if half.notes.has(note) { copies_per_note } else { 0 }
+  }
 
   var deck: List<Note> = half.notes.flat_map(note => List.filled(copies_per_note, note))
   rng.shuffle(edit deck)
   deck
 }
 
-// Each half is dealt to its two players. The cards that are left over stay unseen.
+// Deals a half to its two players. The cards that are left over stay unseen.
+fn deal_half(half: Half, edit rng: Rng) -> (List<Note>, List<Note>) {
+  claim result.0.size == cards_per_hand and result.1.size == cards_per_hand
+  claim every note in result.0 { half.notes.has(note) }
+  claim every note in result.1 { half.notes.has(note) }
+  claim every note: Note {
+    result.0.count(card => card == note) + result.1.count(card => card == note)
+      <= if half.notes.has(note) { copies_per_note } else { 0 }
+  }
+
+  deck = shuffled_deck(half, edit rng)
+  (deck.first_items(cards_per_hand).sorted(), deck.last_items(cards_per_hand).sorted())
+}
+
 pub fn Round.deal(leader: Seat, edit rng: Rng) -> Round {
   claim result.board.to_play == leader
   claim every seat: Seat { result.hand_of(seat).size == 10 }
 
-  odd = shuffled_deck(:odd, edit rng)
-  even = shuffled_deck(:even, edit rng)
+  (yours, killas) = deal_half(:odd, edit rng)
+  (intis, wayras) = deal_half(:even, edit rng)
   var book = copy Tune.all
   rng.shuffle(edit book)
-  hands = [
-    odd.first_items(cards_per_hand).sorted(),
-    odd.last_items(cards_per_hand).sorted(),
-    even.first_items(cards_per_hand).sorted(),
-    even.last_items(cards_per_hand).sorted(),
-  ]
-
-  Round { hands, board: Board.new(leader, book), book }
+  Round { hands: [yours, killas, intis, wayras], board: Board.new(leader, book), book }
 }
 
 // Only claims can call this, so it shows nothing to the game.
@@ -58,6 +80,16 @@ pub proof fn ends_when_a_hand_or_the_table_is_empty(round: Round) {
       or every phrase in round.board.phrases { not phrase.is_face_up() })
 }
 
+// A tune fades or is skipped only for such a note, so nobody loses a play that they had the card
+// for.
+pub proof fn nobody_holds_a_gone_note(round: Round) {
+  claim every note: Note {
+    if is_known_gone(round.board.phrases, round.board.lacks, note) {
+      every seat: Seat { not round.hand_of(seat).has(note) }
+    }
+  }
+}
+
 // Returns what the player whose turn it is can see.
 pub fn Round.view(self) -> View { View { hand: @hands[Int(@board.to_play)], board: @board } }
 
@@ -66,12 +98,6 @@ pub proof fn other_hands_are_hidden(a: Round, b: Round) {
   require identical(a.board, b.board)
   require a.hands[Int(a.board.to_play)] == b.hands[Int(b.board.to_play)]
   claim identical(a.view(), b.view())
-}
-
-spec fn is_sounded(board: Board, seat: Seat, move: Move, note: Note) -> Bool {
-  seat == board.to_play and any phrase in board.phrases {
-    move == :play(phrase.tune) and phrase.tune.notes.get(phrase.sounded) == note
-  }
 }
 
 // Makes a move for the player whose turn it is, or fails with a Refusal.
@@ -92,6 +118,15 @@ pub fn Round.play(edit self, move: Move) {
           == if is_sounded(old @board, seat, move, note) { 1 } else { 0 }
       }
     }
+  }
+
+  // A phrase fades only when nobody holds its next note.
+  claim every i, phrase in @board.phrases {
+    if phrase.status == :faded and (old @board.phrases).get(i)?.status != Status.faded {
+      every seat: Seat { not @hand_of(seat).has(phrase.tune.notes[phrase.sounded]) }
+    }
+  } by {
+    nobody_holds_a_gone_note(self)
   }
 
   if @view().refusal(move) is some(refusal) { fail refusal }

@@ -126,6 +126,19 @@ pub spec fn is_step(before: [Phrase], after: [Phrase], seat: Seat, move: Move) -
     }
 }
 
+// A phrase goes to the pair that plays on it, and is dropped by a player who leaves its call
+// unanswered. Nothing else changes who has it, except that it may fade.
+pub spec fn changes_hands_fairly(before: Phrase, after: Phrase, seat: Seat, move: Move) -> Bool {
+  after.status == :faded
+    or if move == :play(before.tune) {
+      after.status == :held(seat.pair) or after.status == :scored(seat.pair)
+    } else if before.status == :held(seat.pair) and seat.owns(before.tune.notes[before.sounded]) {
+      after.status == :dropped(seat.pair)
+    } else {
+      after.status == before.status
+    }
+}
+
 pub spec fn is_sounded(board: Board, seat: Seat, move: Move, note: Note) -> Bool {
   seat == board.to_play and any phrase in board.phrases {
     move == :play(phrase.tune) and phrase.tune.notes.get(phrase.sounded) == note
@@ -160,6 +173,10 @@ pub fn Board.apply(edit self, move: Move, book: [Tune]) {
       == if is_sounded(old self, old @to_play, move, note) { 1 } else { 0 }
   } by {
     step_sounds_one_note(old self, @phrases, move, note)
+  }
+
+  claim every i, phrase in old @phrases {
+    changes_hands_fairly(phrase, @phrases[i], old @to_play, move)
   }
 
   // A call that goes unanswered is offered to the rival, unless the phrase fades.

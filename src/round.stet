@@ -1,10 +1,13 @@
 // One deal. The hands and the order of the tunebook are private to this module, which shows a
 // player only their own View.
+part proofs/round
+
 import random { Rng }
 import ./board {
-  Board, cards_per_hand, copies_per_note, is_known_gone, is_sounded, is_step, times_sounded,
+  Board, cards_per_hand, changes_hands_fairly, copies_per_note, is_known_gone, is_sounded, is_step,
+  times_sounded,
 }
-import ./phrase { Move, Status }
+import ./phrase { Move, Phrase, Status }
 import ./scale { Half, Note, Seat }
 import ./tunes { Tune }
 import ./view { View }
@@ -107,6 +110,13 @@ pub fn Round.play(edit self, move: Move) {
   claim if fails { identical(self, old self) }
   claim if succeeds {
     is_step(old @board.phrases, @board.phrases, old @board.to_play, move)
+  }
+
+  claim if succeeds { @board.to_play == (old @board.to_play).next() }
+  claim if succeeds {
+    every i, phrase in old @board.phrases {
+      changes_hands_fairly(phrase, @board.phrases[i], old @board.to_play, move)
+    }
   }
 
   // A phrase's next note is the one card that leaves any hand.

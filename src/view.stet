@@ -17,8 +17,33 @@ pub type Refusal =
 
 pub fn View.seat(self) -> Seat { @board.to_play }
 
+// The phrase's next note is in the player's half and in their hand, and their rivals don't hold it.
+pub spec fn View.has_card_for(self, phrase: Phrase) -> Bool {
+  seat = @board.to_play
+  note = phrase.tune.notes.get(phrase.sounded) else return false
+  seat.half.notes.has(note) and @hand.has(note) and match phrase.status {
+    :open | :dropped(_) => true
+    :held(pair) => pair == seat.pair
+    :scored(_) | :faded => false
+  }
+}
+
+// The rules of play. A player may pass only if they can't play, and may begin a tune only if they
+// can't answer a call.
+pub spec fn View.allows(self, move: Move) -> Bool {
+  can_answer = any call in @board.phrases { call.status is :held(_) and @has_card_for(call) }
+  match move {
+    :pass => every phrase in @board.phrases { not @has_card_for(phrase) }
+    :play(tune) => any phrase in @board.phrases {
+      phrase.tune == tune and @has_card_for(phrase) and not (phrase.status == :open and can_answer)
+    }
+  }
+}
+
 // Returns the reason why the rules forbid a move, or none if they allow it.
 pub fn View.refusal(self, move: Move) -> Refusal? {
+  claim (result is none) == @allows(move)
+
   seat = @seat()
   matching = @board.phrases.filter(phrase => {
     phrase.is_offered_to(seat) and @hand.has(phrase.next_note())

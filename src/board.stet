@@ -39,6 +39,8 @@ pub type Board {
 pub fn Board.new(leader: Seat, book: [Tune]) -> Board {
   claim result.to_play == leader and result.lacks.is_empty() and result.turns.is_empty()
   claim every note: Note { times_sounded(result.phrases, note) == 0 }
+  claim every phrase in result.phrases { phrase.status == :open }
+  claim result.phrases.is_empty() == book.is_empty()
 
   var board = Board { to_play: leader }
   _ = board.turn_up(book)
@@ -90,7 +92,18 @@ pub fn Board.gone_out(self) -> Seat? { Seat.all.first_where(seat => @cards_left(
 
 pub fn Board.is_over(self) -> Bool { @gone_out() is not none or @face_up().is_empty() }
 
+pub spec fn phrase_points(phrases: [Phrase], pair: Pair) -> Int {
+  phrases.sum(phrase => if phrase.status == :scored(pair) { phrase.tune.notes.size } else { 0 })
+}
+
+// The score, as a proof adds it up.
+pub spec fn Board.points(self, pair: Pair) -> Int {
+  phrase_points(@phrases, pair) + if @gone_out()?.pair == pair { 3 } else { 0 }
+}
+
 pub fn Board.score(self, pair: Pair) -> Int {
+  claim result == @points(pair)
+
   bonus = if @gone_out() is some(seat) and seat.pair == pair { going_out_bonus } else { 0 }
   @phrases.sum(phrase => phrase.points_for(pair)) + bonus
 }
@@ -143,6 +156,12 @@ pub spec fn is_sounded(board: Board, seat: Seat, move: Move, note: Note) -> Bool
   seat == board.to_play and any phrase in board.phrases {
     move == :play(phrase.tune) and phrase.tune.notes.get(phrase.sounded) == note
   }
+}
+
+// A point for each note of the tune, if this move plays its last.
+pub spec fn points_for_finishing(phrases: [Phrase], move: Move) -> Int {
+  phrase = phrases.first_where(phrase => move == :play(phrase.tune)) else return 0
+  if phrase.sounded + 1 == phrase.tune.notes.size { phrase.tune.notes.size } else { 0 }
 }
 
 // Makes a move that the rules allow, which only a holder of the player's hand can check.
@@ -272,6 +291,10 @@ fn Board.turn_up(edit self, book: [Tune]) -> List<Tune> {
 
   claim every note: Note {
     times_sounded(@phrases, note) == times_sounded(old @phrases, note)
+  }
+
+  claim if (old @phrases).is_empty() and @lacks.is_empty() {
+    @phrases.is_empty() == book.is_empty()
   }
 
   var turned_up = List<Tune>()

@@ -18,10 +18,16 @@ pub type Game {
   decisions: List<Decision> = [],  // Inti's in this round, which are hidden until it's over
   pub readonly records: List<Record> = [],
 }
+  // Only a move changes the totals.
+  claim every method except [play_yours, play_computer, play] {
+    every pair: Pair { @points(pair) == (old self).points(pair) }
+  }
 
 pub type Stage = your_turn | computer_turn | between_rounds | finished
 
 pub fn Game.new(seed: Int) -> Game {
+  claim every pair: Pair { result.points(pair) == 0 }
+
   var rng = random.new(seed)
   round = Round.deal(:you, edit rng)
   Game { rng, round }
@@ -43,7 +49,22 @@ pub fn Game.round_number(self) -> Int {
   @records.size + if @round.board.is_over() { 0 } else { 1 }
 }
 
+// The total, as a proof adds it up.
+pub spec fn Game.points(self, pair: Pair) -> Int {
+  in_play = if @round.board.is_over() { 0 } else { @round.board.points(pair) }
+  @records.sum(record => record.board.points(pair)) + in_play
+}
+
+// The totals have gained what this move won, and nothing else.
+spec fn is_counted_once(before: Game, after: Game, move: Move) -> Bool {
+  every pair: Pair {
+    after.points(pair) == before.points(pair) + before.round.view().points_won(move, pair)
+  }
+}
+
 pub fn Game.total(self, pair: Pair) -> Int {
+  claim result == @points(pair)
+
   in_play = if @round.board.is_over() { 0 } else { @round.board.score(pair) }
   @records.sum(record => record.board.score(pair)) + in_play
 }
@@ -57,12 +78,14 @@ pub fn Game.your_view(self) -> View {
 // Fails with a Refusal if the move isn't legal.
 pub fn Game.play_yours(edit self, move: Move) {
   require @stage() == :your_turn
+  claim if succeeds { is_counted_once(old self, self, move) } else { identical(self, old self) }
 
   @play(move)
 }
 
 pub fn Game.play_computer(edit self) {
   require @stage() == :computer_turn
+  claim is_counted_once(old self, self, decide((old @round).view()).move())
 
   decision = decide(@round.view())
   move = decision.move()
@@ -71,6 +94,8 @@ pub fn Game.play_computer(edit self) {
 }
 
 fn Game.play(edit self, move: Move) {
+  claim if succeeds { is_counted_once(old self, self, move) } else { identical(self, old self) }
+
   // allow(slow-guard): checking that the round is still on costs nothing beside a turn.
   @round.play(move)
   if @round.board.is_over() {

@@ -5,10 +5,10 @@ part proofs/round
 import random { Rng }
 import ./board {
   Board, cards_per_hand, changes_hands_fairly, copies_per_note, is_known_gone, is_sounded, is_step,
-  times_sounded,
+  step_scores_once, times_sounded,
 }
 import ./phrase { Move, Phrase, Status }
-import ./scale { Half, Note, Seat }
+import ./scale { Half, Note, Pair, Seat }
 import ./tunes { Tune }
 import ./view { View }
 
@@ -64,7 +64,8 @@ fn deal_half(half: Half, edit rng: Rng) -> (List<Note>, List<Note>) {
 }
 
 pub fn Round.deal(leader: Seat, edit rng: Rng) -> Round {
-  claim result.board.to_play == leader
+  claim result.board.to_play == leader and not result.board.is_over()
+  claim every pair: Pair { result.board.points(pair) == 0 }
   claim every seat: Seat { result.hand_of(seat).size == 10 }
 
   (yours, killas) = deal_half(:odd, edit rng)
@@ -128,6 +129,15 @@ pub fn Round.play(edit self, move: Move) {
           == if is_sounded(old @board, seat, move, note) { 1 } else { 0 }
       }
     }
+  }
+
+  claim if succeeds {
+    every pair: Pair {
+      @board.points(pair) == (old @board).points(pair) + (old self).view().points_won(move, pair)
+    }
+  } by {
+    step_scores_once(old @board, @board.phrases, move, :us)
+    step_scores_once(old @board, @board.phrases, move, :them)
   }
 
   // A phrase fades only when nobody holds its next note.

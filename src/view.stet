@@ -1,7 +1,7 @@
 // What one player can see, and the moves that it allows them.
-import ./board { Board }
+import ./board { Board, points_for_finishing }
 import ./phrase { Move, Phrase }
-import ./scale { Note, Seat }
+import ./scale { Note, Pair, Seat }
 import ./tunes { Tune }
 
 // The player is the one whose turn it is.
@@ -38,6 +38,13 @@ pub spec fn View.allows(self, move: Move) -> Bool {
       phrase.tune == tune and @has_card_for(phrase) and not (phrase.status == :open and can_answer)
     }
   }
+}
+
+// What a legal move adds to a pair's score. The player's own pair gets the points of a tune that it
+// finishes, and 3 if it's their last card.
+pub spec fn View.points_won(self, move: Move, pair: Pair) -> Int {
+  if pair != @board.to_play.pair or move == :pass { return 0 }
+  points_for_finishing(@board.phrases, move) + if @hand.size == 1 { 3 } else { 0 }
 }
 
 // Returns the reason why the rules forbid a move, or none if they allow it.

@@ -33,3 +33,16 @@ proof fn step_sounds_one_note(before: Board, after: [Phrase], move: Move, note: 
     phrase => phrase.tune.notes[..phrase.sounded].count(other => other == note),
   )
 }
+
+pub proof fn step_scores_once(before: Board, after: [Phrase], move: Move, pair: Pair) {
+  require is_step(before.phrases, after, before.to_play, move)
+  claim phrase_points(after, pair) - phrase_points(before.phrases, pair)
+    == if pair == before.to_play.pair { points_for_finishing(before.phrases, move) } else { 0 }
+
+  at = before.phrases.find_where(phrase => move == :play(phrase.tune))
+  one_phrase_changes(before.phrases, after, at, phrase => if phrase.status == :scored(pair) {
+    phrase.tune.notes.size
+  } else {
+    0
+  })
+}

@@ -88,6 +88,11 @@ pub fn Board.is_gone(self, note: Note) -> Bool {
     or Seat.all.all(seat => not seat.owns(note) or @has_shown_lack(seat, note))
 }
 
+pub spec fn Board.last_move(self) -> Move? {
+  turn = try @turns.last()
+  if turn.played_on is some(phrase) { Move.play(phrase.tune) } else { Move.pass }
+}
+
 pub fn Board.gone_out(self) -> Seat? { Seat.all.first_where(seat => @cards_left(seat) == 0) }
 
 pub fn Board.is_over(self) -> Bool { @gone_out() is not none or @face_up().is_empty() }

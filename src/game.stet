@@ -1,9 +1,11 @@
 // A whole game: a round for each player to lead, with the computer playing three of the seats.
+part proofs/game
+
 import random { Rng }
 import ./board { Board }
 import ./phrase { Move }
 import ./round { Round }
-import ./scale { Pair, Seat }
+import ./scale { Note, Pair, Seat }
 import ./strategy { Decision, decide }
 import ./view { View }
 
@@ -34,6 +36,8 @@ pub fn Game.new(seed: Int) -> Game {
 }
 
 pub fn Game.board(self) -> read Board { @round.board }
+
+pub spec fn Game.hand_of(self, seat: Seat) -> [Note] { @round.hand_of(seat) }
 
 pub fn Game.stage(self) -> Stage {
   if not @round.board.is_over() {
@@ -71,6 +75,7 @@ pub fn Game.total(self, pair: Pair) -> Int {
 
 pub fn Game.your_view(self) -> View {
   require @stage() == :your_turn
+  claim @round.is_seen_by(:you, result)
 
   @round.view()
 }
@@ -78,6 +83,8 @@ pub fn Game.your_view(self) -> View {
 // Fails with a Refusal if the move isn't legal.
 pub fn Game.play_yours(edit self, move: Move) {
   require @stage() == :your_turn
+  claim succeeds == (old @round).view().allows(move)
+  claim if succeeds { @round.board.last_move() == move }
   claim if succeeds { is_counted_once(old self, self, move) } else { identical(self, old self) }
 
   @play(move)
@@ -85,6 +92,13 @@ pub fn Game.play_yours(edit self, move: Move) {
 
 pub fn Game.play_computer(edit self) {
   require @stage() == :computer_turn
+
+  // The computer never decides from your view, or from any but that of the player whose turn it is.
+  claim before decide(view) {
+    view.seat() != :you and (old @round).is_seen_by(view.seat(), view)
+  }
+
+  claim @round.board.last_move() == decide((old @round).view()).move()
   claim is_counted_once(old self, self, decide((old @round).view()).move())
 
   decision = decide(@round.view())

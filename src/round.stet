@@ -95,7 +95,16 @@ pub proof fn nobody_holds_a_gone_note(round: Round) {
 }
 
 // Returns what the player whose turn it is can see.
-pub fn Round.view(self) -> View { View { hand: @hands[Int(@board.to_play)], board: @board } }
+pub fn Round.view(self) -> View {
+  claim @is_seen_by(@board.to_play, result)
+
+  View { hand: @hands[Int(@board.to_play)], board: @board }
+}
+
+// It's this player's turn, and the view is their own hand and the board.
+pub spec fn Round.is_seen_by(self, seat: Seat, view: View) -> Bool {
+  seat == @board.to_play and view.hand == @hand_of(seat) and identical(view.board, @board)
+}
 
 // What a player sees doesn't depend on anyone else's hand, or on the tunes that are face down.
 pub proof fn other_hands_are_hidden(a: Round, b: Round) {
@@ -113,7 +122,10 @@ pub fn Round.play(edit self, move: Move) {
     is_step(old @board.phrases, @board.phrases, old @board.to_play, move)
   }
 
-  claim if succeeds { @board.to_play == (old @board.to_play).next() }
+  claim if succeeds {
+    @board.last_move() == move and @board.to_play == (old @board.to_play).next()
+  }
+
   claim if succeeds {
     every i, phrase in old @board.phrases {
       changes_hands_fairly(phrase, @board.phrases[i], old @board.to_play, move)

@@ -52,14 +52,9 @@ fn move_lines(turn: Turn) -> List<Text> {
   [played, "  Finished! That's {phrase.tune.points()} points to {pair_name(turn.seat.pair)}."]
 }
 
-// Tells of the board's latest turn.
-pub fn turn_lines(board: Board) -> List<Text> {
-  turn = board.turns.last() else panic("a turn has been taken")
-  var lines = move_lines(turn)
-  if board.gone_out() is some(seat) {
-    return lines + ["{seat.title} went out: {going_out_bonus} points to {pair_name(seat.pair)}!"]
-  }
-
+// Tells what a turn did to the table.
+fn consequence_lines(turn: Turn) -> List<Text> {
+  var lines = List<Text>()
   dropped = turn.stumbled_on.filter(phrase => not turn.faded.any(gone => gone.tune == phrase.tune))
   if not dropped.is_empty() {
     lines.push("  A stumble! Anyone may pick up {titles(dropped)}.")
@@ -78,8 +73,27 @@ pub fn turn_lines(board: Board) -> List<Text> {
     lines.push("  Turned up: {series(turn.turned_up.map(tune => "{tune.title}"), "and")}.")
   }
 
+  lines
+}
+
+// Tells of the board's latest turn.
+fn turn_lines(board: Board) -> List<Text> {
+  turn = board.turns.last() else panic("a turn has been taken")
+  var lines = move_lines(turn)
+  if board.gone_out() is some(seat) {
+    return lines + ["{seat.title} went out: {going_out_bonus} points to {pair_name(seat.pair)}!"]
+  }
+
+  lines.append(consequence_lines(turn))
   if board.is_over() { lines.push("No tunes are left.") }
   lines
+}
+
+// Tells of each turn after the first `told`. Only the latest can have ended the round.
+pub fn untold_turn_lines(board: Board, told: Size) -> List<Text> {
+  if told == board.turns.size { return [] }
+  earlier = board.turns[told..board.turns.size - 1]
+  earlier.flat_map(turn => move_lines(turn) + consequence_lines(turn)) + turn_lines(board)
 }
 
 pub fn scores(points: fn(Pair) -> Int) -> Text {

@@ -59,3 +59,11 @@ test "faded tunes are told, and so is the end of the book" {
   ]
   expect turn_lines(after(List.filled(8, Move.pass))).last() == "No tunes are left."
 }
+
+test "turns are told the same together as one at a time" {
+  stumbles: List<Move> = [:play(:ember), :play(:orchid), :play(:ember), :play(:orchid), :pass]
+  moves = each(stumbles, List.filled(8, Move.pass))
+  told = each(0..=moves.size)
+  one_at_a_time = List.filled_by(moves.size, last => turn_lines(after(moves[..last + 1])))
+  expect untold_turn_lines(after(moves), told) == one_at_a_time[told..].flat_map(lines => lines)
+}

@@ -35,7 +35,7 @@ pub fn Session.new(seed: Int) -> Session {
   var session = Session { game: Game.new(seed) }
   session.say(["Half a Scale Each (seed {seed})", ""])
   session.show_help()
-  session.run_computer_turns()
+  session.run_computer_turns(told: 0)
   session.show_prompt()
   session
 }
@@ -90,7 +90,7 @@ fn Session.proceed(edit self) {
     :between_rounds => {
       @game.deal_next_round()
       @say(["", "Round {@game.round_number()} is dealt, and {@game.board().to_play.title} leads."])
-      @run_computer_turns()
+      @run_computer_turns(told: 0)
     }
     :finished => @has_ended = true
     :computer_turn => panic("the computer has played before each prompt")
@@ -99,18 +99,16 @@ fn Session.proceed(edit self) {
 
 fn Session.play(edit self, move: Move) {
   if @game.stage() != :your_turn { return @say(["The round is over."]) }
+  told = @game.board().turns.size
   @game.play_yours(move) catch refusal { return @say([display.refusal_message(refusal)]) }
   @say([""])
-  @say(display.turn_lines(@game.board()))
-  @run_computer_turns()
+  @run_computer_turns(told)
 }
 
-fn Session.run_computer_turns(edit self) {
-  while @game.stage() == :computer_turn {
-    @game.play_computer()
-    @say(display.turn_lines(@game.board()))
-  }
-
+// The turns are told afterwards, so that all that's said comes from the board that you then see.
+fn Session.run_computer_turns(edit self, told: Size) {
+  while @game.stage() == :computer_turn { @game.play_computer() }
+  @say(display.untold_turn_lines(@game.board(), told))
   @show_position()
 }
 

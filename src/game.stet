@@ -20,6 +20,8 @@ pub type Game {
   decisions: List<Decision> = [],  // Inti's in this round, which are hidden until it's over
   pub readonly records: List<Record> = [],
 }
+  // Nothing is added to the records, which the review shows, while a round is being played.
+  claim every method { @round.board.is_over() or identical(@records, old @records) }
   // Only a move changes the totals.
   claim every method except [play_yours, play_computer, play] {
     every pair: Pair { @points(pair) == (old self).points(pair) }
@@ -28,6 +30,7 @@ pub type Game {
 pub type Stage = your_turn | computer_turn | between_rounds | finished
 
 pub fn Game.new(seed: Int) -> Game {
+  claim result.records.is_empty()
   claim every pair: Pair { result.points(pair) == 0 }
 
   var rng = random.new(seed)
@@ -38,6 +41,14 @@ pub fn Game.new(seed: Int) -> Game {
 pub fn Game.board(self) -> read Board { @round.board }
 
 pub spec fn Game.hand_of(self, seat: Seat) -> [Note] { @round.hand_of(seat) }
+
+// The games agree on all that you may know: the board, your hand, the round and the totals.
+pub spec fn Game.looks_like(self, other: Game) -> Bool {
+  identical(@round.board, other.round.board)
+    and @hand_of(:you) == other.hand_of(:you)
+    and @records.size == other.records.size
+    and every pair: Pair { @points(pair) == other.points(pair) }
+}
 
 pub fn Game.stage(self) -> Stage {
   if not @round.board.is_over() {
@@ -84,6 +95,7 @@ pub fn Game.your_view(self) -> View {
 pub fn Game.play_yours(edit self, move: Move) {
   require @stage() == :your_turn
   claim succeeds == (old @round).view().allows(move)
+  claim if fails reason { (old @round).view().refusal(move) == reason }
   claim if succeeds { @round.board.last_move() == move }
   claim if succeeds { is_counted_once(old self, self, move) } else { identical(self, old self) }
 
@@ -108,6 +120,7 @@ pub fn Game.play_computer(edit self) {
 }
 
 fn Game.play(edit self, move: Move) {
+  claim if fails reason { (old @round).view().refusal(move) == reason }
   claim if succeeds { is_counted_once(old self, self, move) } else { identical(self, old self) }
 
   // allow(slow-guard): checking that the round is still on costs nothing beside a turn.
@@ -119,6 +132,7 @@ fn Game.play(edit self, move: Move) {
 
 pub fn Game.deal_next_round(edit self) {
   require @stage() == :between_rounds
+  claim @round.board.to_play == Seat.all[@records.size] and not @round.board.is_over()
 
   @round = Round.deal(Seat.all[@records.size], edit @rng)
 }

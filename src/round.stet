@@ -118,6 +118,7 @@ pub fn Round.play(edit self, move: Move) {
   require not @board.is_over()
   claim fails == ((old self).view().refusal(move) is not none)
   claim if fails { identical(self, old self) }
+  claim if fails reason { (old self).view().refusal(move) == reason }
   claim if succeeds {
     is_step(old @board.phrases, @board.phrases, old @board.to_play, move)
   }

@@ -193,3 +193,34 @@ test "an early hint weighs what each play would drop" {
     "Which tune: i or b?",
   ]
 }
+
+// Each of these pairs of seeds deals you the same hand and the same six tunes, and the other
+// players different hands, from which they happen to make the same moves for a while.
+test "two deals that look alike to you get the same replies, until a move differs" {
+  (first, second, turns) =
+    each((2_302_144, 3_379_521, 6), (968_928, 6_968_253, 5), (821_583, 7_297_577, 5))
+  var a = Session.new(first), b = Session.new(second)
+  expect a.take_output()[1..] == b.take_output()[1..]
+  for turn in 1..=turns {
+    view = a.game.your_view()
+    move = decide(view).move()
+    refused =
+      Tune.all.filter(tune => view.refusal(:play(tune)) is not none).map(tune => "{tune.name}")
+    for line in refused + ["hint", "table", "review", "review 1", "help", "what?"] {
+      expect reply_to(edit a, line) == reply_to(edit b, line)
+    }
+
+    line = if move is :play(tune) { tune.name } else { "pass" }
+    expect (reply_to(edit a, line) == reply_to(edit b, line)) == (turn < turns)
+  }
+
+  expect a.game.board() != b.game.board()
+}
+
+test "each later round is announced with its leader" {
+  var session = Session.new(7)
+  for heading in ["2 is dealt, and Killa", "3 is dealt, and Inti", "4 is dealt, and Wayra"] {
+    finish_round(edit session)
+    expect reply_to(edit session, "")[..2] == ["", "Round {heading} leads."]
+  }
+}

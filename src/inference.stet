@@ -12,6 +12,7 @@ const hint_odds = (5, 4)
 data Candidate { hand: List<Note>, weight: Int }
 
 pub type Guess { candidates: List<Candidate> }
+  claim every candidate in @candidates { candidate.weight >= 0 }
 
 // A player who begins a tune probably holds its later notes from their own half. Such a hint lasts
 // while their pair holds the phrase and the note is still to come.
@@ -28,6 +29,8 @@ pub fn hinted_notes(board: Board, seat: Seat) -> List<Note> {
 
 // Counts the ways to pick `count` cards out of `total`.
 fn combinations(total: Int, count: Int) -> Int {
+  claim result >= 0
+
   if count > total { return 0 }
   var ways = 1
   for picked in 0..count { ways = ways * (total - picked) / (picked + 1) }
@@ -44,6 +47,8 @@ fn possible_copies(view: View, seat: Seat, note: Note) -> Int {
 
 // Lists every hand that the player could hold, weighted by the ways to draw it from unseen cards.
 fn possible_hands(view: View, seat: Seat) -> List<Candidate> {
+  claim every candidate in result { candidate.weight >= 0 }
+
   size = view.board.cards_left(seat)
   var candidates: List<Candidate> = [Candidate { hand: [], weight: 1 }]
   for note in seat.half.notes {
@@ -88,6 +93,8 @@ pub fn Guess.new(view: View, seat: Seat) -> Guess {
 
 // Returns the chance that the player holds all of these notes, with a card for each repeat.
 pub fn Guess.chance_of(self, notes: [Note]) -> F64 {
+  claim 0.0 <= result <= 1.0
+
   total = @candidates.sum(candidate => candidate.weight)
   if total == 0 { panic("the player's real hand is always a candidate") }
   matching = @candidates.sum(candidate => {

@@ -1,7 +1,10 @@
 // Chooses a move from one player's view. The reasons are kept in the Decision, so that the review
 // tells what was really weighed.
+part proofs/strategy
+
 import ./inference { Guess, missing_from }
 import ./phrase { Move, Phrase }
+import ./prospects { Prospects, is_open_to_rivals, is_open_to_us }
 import ./scale { Note, Seat }
 import ./view { View }
 
@@ -48,6 +51,9 @@ pub fn Decision.move(self) -> Move {
 
 // What the player sees, and what they guess about the other three hands.
 type Planner { view: View, partner: Guess, rivals: List<(Seat, Guess)> }
+  claim @rivals.size == 2
+    and @rivals[0].0 == @view.seat().rival()
+    and @rivals[1].0 == @view.seat().rival().partner()
 
 fn Planner.new(view: View) -> Planner {
   claim identical(result.view, view)
@@ -73,6 +79,9 @@ fn would_go_out_first(seat: Seat, cards: Int, notes: [Note]) -> Bool {
 
 // Judges whether the pair could play all of `notes`, if the player were left with `hand`.
 fn Planner.outlook(self, hand: [Note], notes: [Note]) -> Outlook {
+  claim 0.0 <= result.chance() <= 1.0
+  claim is_open_to_us(@view, hand.size, notes) or result.chance() == 0.0
+
   if notes.is_empty() { return :finishes }
   seat = @view.seat()
   partner = seat.partner()
@@ -94,6 +103,9 @@ fn Planner.outlook(self, hand: [Note], notes: [Note]) -> Outlook {
 
 // Returns the chance that the rivals could play all of `notes`.
 fn Planner.rivals_chance(self, notes: [Note]) -> F64 {
+  claim 0.0 <= result <= 1.0
+  claim is_open_to_rivals(@view, notes) or result == 0.0
+
   var chance = 1.0
   for (rival, guess) in @rivals {
     if would_go_out_first(rival, @view.board.cards_left(rival), notes) { return 0.0 }
@@ -105,6 +117,11 @@ fn Planner.rivals_chance(self, notes: [Note]) -> F64 {
 
 // Estimates the points that a phrase will bring the player's pair, less those for the rivals.
 fn Planner.worth(self, hand: [Note], phrase: Phrase) -> F64 {
+  spec limit = prospects.from_tune(@view, hand.size, phrase.tune, phrase.sounded)
+  claim limit.ours > 0 or result <= 0.0
+  claim limit.theirs > 0 or result >= 0.0
+  claim limit.cover(result, 1e-9)
+
   seat = @view.seat()
   we_try_first = match phrase.status {
     :open | :faded => return 0.0
@@ -114,28 +131,48 @@ fn Planner.worth(self, hand: [Note], phrase: Phrase) -> F64 {
   }
 
   notes = phrase.remaining()
-  ours = @outlook(hand, notes).chance()
-  theirs = @rivals_chance(notes)
+  expected_lead(phrase, @outlook(hand, notes).chance(), @rivals_chance(notes), we_try_first)
+}
+
+// Weighs a phrase's points by each pair's chance of playing the rest of it.
+fn expected_lead(phrase: Phrase, ours: F64, theirs: F64, we_try_first: Bool) -> F64 {
+  proved require 0.0 <= ours <= 1.0 and 0.0 <= theirs <= 1.0
+  claim result <= F64(phrase.tune.notes.size) + 1e-9
+    and -result <= F64(phrase.tune.notes.size) + 1e-9
+  claim if ours == 0.0 { result <= 0.0 }
+  claim if theirs == 0.0 { result >= 0.0 }
+
   lead = if we_try_first {
     ours - (1.0 - ours) * theirs * takeover_share
   } else {
     (1.0 - theirs) * ours * takeover_share - theirs
   }
 
-  lead * F64(phrase.tune.points()) * discount_per_note.powi(notes.size)
+  lead * F64(phrase.tune.points()) * discount_per_note.powi(phrase.tune.notes.size - phrase.sounded)
 }
 
 // The partner can answer only one call, so any others that they face are valued as dropped.
 fn Planner.worth_after(self, hand: [Note], move: Move) -> F64 {
+  claim prospects.from_table(@view, hand.size, @view.board.face_up(), move).cover(result, 1e-6)
+
   seat = @view.seat()
   var total = 0.0, best_answer = 0.0
-  for before in @view.board.face_up() {
+  phrases = @view.board.face_up()
+  proof table_has_at_most_every_tune(@view)
+  for at, before in phrases {
+    spec limit = prospects.from_table(@view, hand.size, phrases[..at], move)
+
+    invariant covers_tally(limit, total, best_answer, at)
+
     phrase = before.after(seat, move)
     unanswered = @worth(hand, phrase.after(seat.partner(), :pass))
+    answered = if phrase.calls(seat.partner()) { @worth(hand, phrase) } else { unanswered }
+    spec added = prospects.from_phrase(@view, hand.size, before, move)
+    spec next = prospects.from_table(@view, hand.size, phrases[..at + 1], move)
+    prove next.ours == limit.ours + added.ours and next.theirs == limit.theirs + added.theirs
+    proof tally_stays_covered(limit, total, best_answer, at, added, unanswered, answered)
     total += unanswered
-    if phrase.calls(seat.partner()) {
-      best_answer = max(best_answer, @worth(hand, phrase) - unanswered)
-    }
+    best_answer = max(best_answer, answered - unanswered)
   }
 
   total + best_answer
@@ -143,6 +180,10 @@ fn Planner.worth_after(self, hand: [Note], move: Move) -> F64 {
 
 // Rates a play on this phrase, which leaves the player with `hand`.
 fn Planner.gain(self, hand: [Note], phrase: Phrase) -> F64 {
+  claim if 0 < hand.size == @view.hand.size - 1 {
+    prospects.cover_rating(@view, phrase.tune, result)
+  }
+
   seat = @view.seat()
   move = Move.play(phrase.tune)
 
@@ -191,6 +232,7 @@ fn Planner.plan(self, phrase: Phrase) -> Plan {
   claim result.phrase == phrase
   claim respects_shown_lacks(@view, result)
   claim respects_going_out(@view, result)
+  claim if @view.hand.size > 1 { prospects.cover_rating(@view, phrase.tune, result.gain) }
   claim result.strands_partner == partner_showed_lack(@view, phrase, phrase.sounded + 1)
   claim if @view.hand.size == 1 { result.gain == F64(points_at_stake(phrase)) }
 
@@ -219,6 +261,10 @@ fn ranked(plans: [Plan]) -> List<Plan> {
     any other in plans { identical(plan, other) }
   }
 
+  claim every plan in plans {
+    any other in result { identical(plan, other) }
+  }
+
   claim if result.first() is some(best) and best.strands_partner {
     every plan in plans { plan.strands_partner }
   }
@@ -237,6 +283,22 @@ pub fn decide(view: View) -> Decision uses nothing {
   claim every plan in result.plans { view.playable().has(plan.phrase) }
   claim every plan in result.plans { respects_shown_lacks(view, plan) }
   claim every plan in result.plans { respects_going_out(view, plan) }
+
+  // A rating weighs every tune, and counts on no shown lack or note after going out in any of them.
+  claim if view.hand.size > 1 {
+    every plan in result.plans { prospects.cover_rating(view, plan.phrase.tune, plan.gain) }
+  }
+
+  // The rating picks the play, among those that don't call for a note that the partner lacks.
+  claim if result.plans.first() is some(chosen) {
+    every plan in result.plans {
+      partner_showed_lack(view, plan.phrase, plan.phrase.sounded + 1) or not plan.gain > chosen.gain
+    }
+  }
+
+  claim every phrase in view.playable() {
+    any plan in result.plans { plan.phrase == phrase }
+  }
 
   // The partner is called for a note that they lack only if every legal play would call for one.
   claim if result.plans.first() is some(chosen)

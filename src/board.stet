@@ -3,6 +3,7 @@
 part proofs/board
 
 import ./phrase { Move, Phrase, Status }
+import ./progress { is_idle_pass }
 import ./scale { Note, Pair, Seat }
 import ./tunes { Tune }
 
@@ -34,6 +35,12 @@ pub type Board {
   claim every i in 0..@phrases.size {
     every j in 0..i { @phrases[i].tune != @phrases[j].tune }
   }
+  // No lack is listed twice.
+  claim every i in 0..@lacks.size {
+    every j in 0..i {
+      @lacks[i].seat != @lacks[j].seat or @lacks[i].note != @lacks[j].note
+    }
+  }
 
 // Tunes are turned up in the order of `book`, which the board doesn't keep, since it's face down.
 pub fn Board.new(leader: Seat, book: [Tune]) -> Board {
@@ -41,6 +48,7 @@ pub fn Board.new(leader: Seat, book: [Tune]) -> Board {
   claim every note: Note { times_sounded(result.phrases, note) == 0 }
   claim every phrase in result.phrases { phrase.status == :open }
   claim result.phrases.is_empty() == book.is_empty()
+  claim result.has_no_stuck_phrase()
 
   var board = Board { to_play: leader }
   _ = board.turn_up(book)
@@ -86,6 +94,12 @@ pub fn Board.is_gone(self, note: Note) -> Bool {
 
   @copies_played(note) == copies_per_note
     or Seat.all.all(seat => not seat.owns(note) or @has_shown_lack(seat, note))
+}
+
+pub spec fn Board.has_no_stuck_phrase(self) -> Bool {
+  every phrase in @phrases {
+    not (phrase.is_face_up() and is_known_gone(@phrases, @lacks, phrase.next_note()))
+  }
 }
 
 pub spec fn Board.last_move(self) -> Move? {
@@ -184,7 +198,8 @@ pub fn Board.apply(edit self, move: Move, book: [Tune]) {
       }
   }
 
-  // A phrase fades only when its next note is gone.
+  // A phrase fades when its next note is gone, and only then.
+  claim @has_no_stuck_phrase()
   claim every i, phrase in @phrases {
     if phrase.status == :faded and (old @phrases).get(i)?.status != Status.faded {
       is_known_gone(@phrases, @lacks, phrase.tune.notes[phrase.sounded])
@@ -218,9 +233,15 @@ pub fn Board.apply(edit self, move: Move, book: [Tune]) {
       })
   }
 
+  claim (old @lacks).is_prefix_of(@lacks)
   claim every lack in old @lacks { @lacks.has(lack) }
   claim every phrase in old @phrases {
     if (old self).shows_lack(move, phrase) { @has_shown_lack(old @to_play, phrase.next_note()) }
+  }
+
+  // A pass that shows nothing new only drops the phrases that called the player.
+  claim if move == :pass and @lacks.size == old @lacks.size and (old self).has_no_stuck_phrase() {
+    is_idle_pass(old self, self)
   }
 
   seat = @to_play
@@ -228,6 +249,12 @@ pub fn Board.apply(edit self, move: Move, book: [Tune]) {
   stumbled_on = @left_unanswered(move)
   lacks = @record_lacks(move)
   @phrases = @phrases.map(phrase => phrase.after(seat, move))
+  prove if move == :pass {
+    every note: Note {
+      times_sounded(@phrases, note) == times_sounded(old @phrases, note)
+    }
+  }
+
   faded = @fade_stuck_phrases()
   turned_up = @turn_up(book)
   @turns.push(Turn { seat, played_on, stumbled_on, lacks, faded, turned_up })
@@ -300,6 +327,10 @@ fn Board.turn_up(edit self, book: [Tune]) -> List<Tune> {
 
   claim if (old @phrases).is_empty() and @lacks.is_empty() {
     @phrases.is_empty() == book.is_empty()
+  }
+
+  claim every i in (old @phrases.size)..@phrases.size {
+    not is_known_gone(@phrases, @lacks, @phrases[i].tune.notes[0])
   }
 
   var turned_up = List<Tune>()

@@ -8,6 +8,7 @@ import ./board {
   step_scores_once, times_sounded,
 }
 import ./phrase { Move, Phrase, Status }
+import ./progress { turns_left_at_most }
 import ./scale { Half, Note, Pair, Seat }
 import ./tunes { Tune }
 import ./view { View }
@@ -25,6 +26,7 @@ pub type Round {
   claim every lack in @board.lacks { not @hands[Int(lack.seat)].has(lack.note) }
   // The board's count of a player's cards, which every plan relies on, is the size of their hand.
   claim every seat: Seat { @board.cards_left(seat) == @hands[Int(seat)].size }
+  claim @board.has_no_stuck_phrase()
   // No card is made up, so once all six of a note have been played, nobody holds one.
   claim every note: Note {
     times_sounded(@board.phrases, note) + copies_held(@hands, note) <= copies_per_note
@@ -151,6 +153,13 @@ pub fn Round.play(edit self, move: Move) {
   } by {
     step_scores_once(old @board, @board.phrases, move, :us)
     step_scores_once(old @board, @board.phrases, move, :them)
+  }
+
+  // Every round ends, as this can't get smaller forever.
+  claim if succeeds {
+    0 <= turns_left_at_most(@board) < turns_left_at_most(old @board)
+  } by {
+    progress.turns_run_out(old @board, @board)
   }
 
   // A phrase fades only when nobody holds its next note.

@@ -1,6 +1,6 @@
-// Plays your seat at random, and calls `inspect` after each step.
-fn play_through(seed: Int, inspect: fn(Game)) -> Game {
-  var game = Game.new(seed), rng = random.stream(seed, 1)
+// Plays your seat by this stream of random choices, and calls `inspect` after each step.
+fn play_through(seed: Int, choices: Int, inspect: fn(Game)) -> Game {
+  var game = Game.new(seed), rng = random.stream(seed, choices)
   loop {
     match game.stage() {
       :your_turn => {
@@ -18,7 +18,7 @@ fn play_through(seed: Int, inspect: fn(Game)) -> Game {
 
 test "each player leads once, and the totals count each finished phrase once" {
   var expected = [0, 0]
-  game = play_through(each(0..10), now => {
+  game = play_through(each(0..10), 1, now => {
     board = now.board()
     if board.turns.last() is some(turn) {
       pair = Int(turn.seat.pair)
@@ -36,9 +36,23 @@ test "each player leads once, and the totals count each finished phrase once" {
 }
 
 test "a record has one decision for each of Inti's turns, and it's the move that was made" {
-  for record in play_through(each(0..10), _ => {}).records {
+  for record in play_through(each(0..10), 1, _ => {}).records {
     turns = record.board.turns.filter(turn => turn.seat == :inti)
     expect turns.map(turn => turn.played_on)
       == record.decisions.map(decision => decision.plans.first()?.phrase)
   }
+}
+
+test "a seed fixes all four deals, whatever is played" {
+  var rng = random.new(5), dealt = 0
+  deals = Seat.all.map(leader => Round.deal(leader, edit rng))
+  expect Game.new(5).round == deals[0]
+  _ = play_through(5, each(1..=3), game => {
+    if game.board().turns.is_empty() {
+      dealt += 1
+      expect game.round == deals[dealt]
+    }
+  })
+
+  expect dealt == 3
 }

@@ -51,3 +51,5 @@ test "the review tells what your choice of tune showed, and what a play would dr
 
 expect outlook_text(each(Seat.you, Seat.inti), :goes_out_first(:inti))
   == "dead end: Inti would go out first"
+
+expect outlook_text(:inti, :in_hand) == "the rest is in hand"

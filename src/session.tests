@@ -4,6 +4,7 @@ expect parse("  Ember ") == :move(:play(:ember))
 expect parse("E") == :move(:play(:ember))
 expect parse("e e") == :unknown
 expect parse("q") == :quit
+expect parse("review two") == :unknown
 expect parse(" \t") == :proceed
 
 expect verdict(0) == "The game is a draw."
@@ -223,4 +224,20 @@ test "each later round is announced with its leader" {
     finish_round(edit session)
     expect reply_to(edit session, "")[..2] == ["", "Round {heading} leads."]
   }
+}
+
+test "going out is told once, with its points, after the turns before it" {
+  expect last_reply(46, "k\n\n\n\nl\n\n\n\n\n\n") == [
+    "",
+    "You answered Puma with a 7.",
+    "Killa answered Orchid with a 7.",
+    "  A stumble! Anyone may pick up Weaver.",
+    "Inti answered Puma with an 8.",
+    "  Finished! That's 3 points to you and Inti.",
+    "Inti went out: 3 points to you and Inti!",
+    "",
+    "=== Round 1 is over: you and Inti 18, Killa and Wayra 15 ===",
+    "Score: you and Inti 18, Killa and Wayra 15.",
+    "Type review to see why Inti played so, or press Enter for the next round.",
+  ]
 }

@@ -18,3 +18,9 @@ for seed in 1 2 -9223372036854775808; do
   grep -Eq 'win by [0-9]+ points?!$|is a draw\.$' game.txt
   test "$(tail -n 1 game.txt)" = "Thanks for playing."
 done
+
+# A folder is input that can't be read.
+status=0
+"$PROGRAM" --seed=1 < . > game.txt 2> error.txt || status=$?
+test "$status" = 1
+grep -q '^half-a-scale: ' error.txt

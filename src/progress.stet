@@ -66,8 +66,6 @@ proof fn idle_passes_run_out(before: Board, after: Board) {
 
   if is_idle_pass(before, after)
       and before.phrases.find_where(phrase => phrase.is_face_up()) is some(at) {
-    prove after.phrases.find_where(phrase => phrase.is_face_up()) == at
-    prove not is_known_gone(before.phrases, before.lacks, before.phrases[at].next_note())
     prove turns_until_offered(after, after.phrases[at])
       < turns_until_offered(before, before.phrases[at])
   }

@@ -93,6 +93,11 @@ pub proof fn nobody_holds_a_gone_note(round: Round) {
     if is_known_gone(round.board.phrases, round.board.lacks, note) {
       every seat: Seat { not round.hand_of(seat).has(note) }
     }
+  } by {
+    // Either all six are played, or each player is of the other half or has shown the lack.
+    cases times_sounded(round.board.phrases, note) == 6
+    prove if times_sounded(round.board.phrases, note) == 6 { copies_held(round.hands, note) == 0 }
+    prove every seat: Seat { seat.owns(note) or not round.hand_of(seat).has(note) }
   }
 }
 

@@ -14,10 +14,6 @@ proof fn one_phrase_changes(
   require every i in before.size..after.size { amount(after[i]) == 0 }
   claim after.sum(amount) - before.sum(amount)
     == if at is some(i) { amount(after[i]) - amount(before[i]) } else { 0 }
-
-  kept = if at is some(i) { before.with_item_at(i, after[i]) } else { before }
-  prove after[..before.size].sum(amount) == kept.sum(amount)
-  prove after[before.size..].sum(amount) == 0
 }
 
 proof fn step_sounds_one_note(before: Board, after: [Phrase], move: Move, note: Note) {

@@ -23,7 +23,6 @@ pub fn rival_may_take_over(take round: Round, at: Size, moves: [Move; 3]) -> Boo
     play_other_half(edit round, moves[2], at, phrase, rival) catch _ { return true }
   }
 
-  prove round.view().has_card_for(round.board.phrases[at])
   round.board.to_play == rival and round.view().refusal(:play(phrase.tune)) is none
 }
 
@@ -48,11 +47,8 @@ fn play_other_half(edit round: Round, move: Move, at: Size, phrase: Phrase, riva
   if round.board.is_over() { fail RoundIsOver {} }
   spec before = round
   spec note = phrase.tune.notes[phrase.sounded]
-  prove rival.half.notes.has(note)
   prove not before.view().has_card_for(before.board.phrases[at])
-  prove not before.view().allows(:play(phrase.tune))
   round.play(move)
-  prove move != :play(phrase.tune)
   prove round.hands[Int(rival)].count(card => card == note)
     == before.hands[Int(rival)].count(card => card == note)
   prove round.hand_of(rival).has(note)

@@ -1,6 +1,11 @@
 # Notes
 
 ## Open questions about the spec
+- **Should a rating treat a call as dropped, if the partner has shown they can't answer it?** Such a
+  tune gets no chance of being finished, which is the settled meaning of not counting on a note. But
+  it's still rated as held, which halves the rivals' chance of it, and may be taken as the one call
+  that the partner answers. Rating it as dropped would change a choice in about one round in 50,
+  sometimes while everyone holds five cards or more, where choices were to stay the same.
 - **Should plays that differ only by rounding count as equal?** Ratings are compared exactly, so in
   about one round in 80, two plays that are worth the same are listed out of the table's order.
   Most of those come while everyone holds five cards or more, where choices were to stay the same.
@@ -10,7 +15,7 @@
 2. A phrase moves on one note at a time, in order, and only by a card that its player held.
 3. A phrase scores once, for the pair that plays its last note.
 4. If a pair stumbles, the other pair can take over the phrase and all its points.
-5. My partner never sees my hand.
+5. My partner never sees my hand, and I see no other hand until the round is over.
 6. My partner never counts on a note that I have shown I lack, and I really do lack every such note.
 7. I always have a legal move, and every round ends.
 8. No plan counts on a note that could only be played after one of the pair has gone out.

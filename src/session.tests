@@ -241,3 +241,35 @@ test "going out is told once, with its points, after the turns before it" {
     "Type review to see why Inti played so, or press Enter for the next round.",
   ]
 }
+
+// In these, the two plays are worth exactly the same, though their sums round differently.
+test "the hint keeps the table's order for equal plays, late in a round" {
+  expect last_reply(1469, "i\n\n\n\n\n\nhint")[2..] == [
+    "  +0.7 Puma       6 [7] 8           counts on Inti's 8 (63%)",
+    "  +0.7 Bells      8 [7] 8           counts on Inti's 8 (63%)",
+    "         and drops Puma",
+    "In your seat, Inti would play on Puma.",
+    "Which tune: p or b?",
+  ]
+}
+
+test "the hint keeps the table's order for equal plays, on the first turn" {
+  expect last_reply(477, "hint")[1..] == [
+    "  +2.4 Orchid    [5] 6  5  7  8     counts on Inti's 6 and 8 (96%)",
+    "  +2.4 Island    [1] 3  6  5  4     counts on Inti's 6 and 4 (96%)",
+    "  +2.3 Uplands   [3] 6  7  8        counts on Inti's 6 and 8 (96%)",
+    "In your seat, Inti would play on Orchid.",
+    "Which tune: o, i or u?",
+  ]
+}
+
+test "the review doesn't say that one of two equal plays was worth the most" {
+  review = last_reply(61, "z\n\n\n\n\n\n\n\n\n\nreview")
+  turn = review[(review.find("Turn 4. Inti held 2 2 2 4 4 4 8.") else panic("no such turn"))..]
+  expect turn[2..6] == [
+    "  +3.7 Ember      3 [2] 1           counts on your 1 (91%)",
+    "  +3.7 Llama      1 [2] 1           counts on your 1 (91%)",
+    "         and drops Ember",
+    "  Inti answered Ember with a 2, as no play was worth more.",
+  ]
+}

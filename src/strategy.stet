@@ -296,6 +296,11 @@ pub fn decide(view: View) -> Decision uses nothing {
     }
   }
 
+  // Rounding never splits a tie. Two ratings are equal, or at least a billionth of a point apart.
+  claim every plan in result.plans {
+    every other in result.plans { not 0.0 < plan.gain - other.gain < 1e-9 }
+  }
+
   claim every phrase in view.playable() {
     any plan in result.plans { plan.phrase == phrase }
   }

@@ -169,3 +169,24 @@ test "a pair that wouldn't go out first keeps its whole chance" (seed: Int, lead
 test "no tune is long enough to put out a player who holds five cards, even after another play" {
   expect not would_go_out_first(each(Seat.all), 4, each(Tune.all).notes)
 }
+
+// Rounding splits a tie in only about one round in 100, so this plays a few hundred.
+test "plays are listed by rating, and those that are worth the same in the table's order" {
+  set_time_limit(120s)
+  for seed in 0..400 {
+    each_position(seed, Seat.all[seed % 4], round => {
+      view = round.view()
+      plans = decide(view).plans
+      for at in 1..plans.size {
+        (above, below) = (plans[at - 1], plans[at])
+        if above.strands_partner != below.strands_partner {
+          expect below.strands_partner
+        } else if above.gain - below.gain < 1e-12 {
+          expect above.gain == below.gain
+          expect view.playable().filter(phrase => [above.phrase, below.phrase].has(phrase))
+            == [above.phrase, below.phrase]
+        }
+      }
+    })
+  }
+}

@@ -6,9 +6,6 @@
   it's still rated as held, which halves the rivals' chance of it, and may be taken as the one call
   that the partner answers. Rating it as dropped would change a choice in about one round in 50,
   sometimes while everyone holds five cards or more, where choices were to stay the same.
-- **Should plays that differ only by rounding count as equal?** Ratings are compared exactly, so in
-  about one round in 80, two plays that are worth the same are listed out of the table's order.
-  Most of those come while everyone holds five cards or more, where choices were to stay the same.
 
 ## Rules that must always hold
 1. I only ever hold notes from my own half of the scale.
@@ -34,8 +31,9 @@
   reads "dead end: you would go out first", or names Inti, unless another dead end applies.
 - A last card is rated at the points of the tune that it finishes, or +0.0, without the 3 for going
   out.
-- Plays are listed by rating, and equal ones in the table's order. A play that calls for a note that
-  the partner has shown they lack comes last.
+- Plays are listed by rating, and equal ones in the table's order. Ratings that are less than a
+  billionth of a point apart are equal. A play that calls for a note that the partner has shown they
+  lack comes last.
 - A round can be reviewed only once it's over, since the review shows Inti's hand.
 - A seed fixes all four deals, whatever is played. Nothing is saved.
 - `quit` and the end of the input exit with 0, input that can't be read with 1, and a bad option

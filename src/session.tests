@@ -267,9 +267,9 @@ test "the review doesn't say that one of two equal plays was worth the most" {
   review = last_reply(61, "z\n\n\n\n\n\n\n\n\n\nreview")
   turn = review[(review.find("Turn 4. Inti held 2 2 2 4 4 4 8.") else panic("no such turn"))..]
   expect turn[2..6] == [
-    "  +3.7 Ember      3 [2] 1           counts on your 1 (91%)",
     "  +3.7 Llama      1 [2] 1           counts on your 1 (91%)",
     "         and drops Ember",
-    "  Inti answered Ember with a 2, as no play was worth more.",
+    "  +3.7 Ember      3 [2] 1           counts on your 1 (91%)",
+    "  Inti took over Llama with a 2, as no play was worth more.",
   ]
 }

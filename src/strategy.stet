@@ -14,6 +14,9 @@ const discount_per_note = 0.85
 // A pair that could finish the other pair's phrase only sometimes gets the chance.
 const takeover_share = 0.5
 
+// Sums that are equal on paper can round differently, so ratings that are closer than this tie.
+const tie_margin = 1e-9
+
 // Whether the player's pair could finish a phrase.
 pub type Outlook =
   | finishes                    // This card is its last note.
@@ -254,6 +257,56 @@ fn Planner.plan(self, phrase: Phrase) -> Plan {
   }
 }
 
+spec fn are_close(a: F64, b: F64) -> Bool { identical(a, b) or (a - b < 1e-9 and b - a < 1e-9) }
+
+spec fn is_same_but_for_rounding(plan: Plan, other: Plan) -> Bool {
+  plan.phrase == other.phrase
+    and identical(plan.outlook, other.outlook)
+    and plan.strands_partner == other.strands_partner
+    and are_close(plan.gain, other.gain)
+}
+
+// The plan's gain is one that the prospects cover, or ties with one.
+spec fn is_rated_within_prospects(view: View, plan: Plan) -> Bool {
+  any gain: F64 {
+    prospects.cover_rating(view, plan.phrase.tune, gain) and are_close(plan.gain, gain)
+  }
+}
+
+spec fn splits_no_tie(plans: [Plan]) -> Bool {
+  every plan in plans {
+    every other in plans { not 0.0 < plan.gain - other.gain < 1e-9 }
+  }
+}
+
+fn is_tie(a: F64, b: F64) -> Bool { a - b < tie_margin and b - a < tie_margin }
+
+// Gives each plan the gain of an earlier one that it ties with, so gains can be compared exactly.
+fn with_ties_leveled(plans: [Plan]) -> List<Plan> {
+  claim result.size == plans.size
+  claim every at, plan in result { is_same_but_for_rounding(plan, plans[at]) }
+  claim every plan in result {
+    any other in plans { identical(plan.gain, other.gain) }
+  }
+
+  claim splits_no_tie(result)
+
+  var leveled = List<Plan>()
+  for done, plan in plans {
+    invariant leveled.size == done and splits_no_tie(leveled)
+    invariant every at in 0..done { is_same_but_for_rounding(leveled[at], plans[at]) }
+    invariant every earlier in leveled {
+      any other in plans { identical(earlier.gain, other.gain) }
+    }
+
+    tied: read Plan? = leveled.first_where(other => is_tie(plan.gain, other.gain))
+    gain = tied?.gain else plan.gain
+    leveled.push(Plan { ..plan, gain })
+  }
+
+  leveled
+}
+
 // Puts the plans in order of gain, but those that strand the partner last.
 fn ranked(plans: [Plan]) -> List<Plan> {
   claim result.is_empty() == plans.is_empty()
@@ -286,7 +339,7 @@ pub fn decide(view: View) -> Decision uses nothing {
 
   // A rating weighs every tune, and counts on no shown lack or note after going out in any of them.
   claim if view.hand.size > 1 {
-    every plan in result.plans { prospects.cover_rating(view, plan.phrase.tune, plan.gain) }
+    every plan in result.plans { is_rated_within_prospects(view, plan) }
   }
 
   // The rating picks the play, among those that don't call for a note that the partner lacks.
@@ -297,9 +350,7 @@ pub fn decide(view: View) -> Decision uses nothing {
   }
 
   // Rounding never splits a tie. Two ratings are equal, or at least a billionth of a point apart.
-  claim every plan in result.plans {
-    every other in result.plans { not 0.0 < plan.gain - other.gain < 1e-9 }
-  }
+  claim splits_no_tie(result.plans)
 
   claim every phrase in view.playable() {
     any plan in result.plans { plan.phrase == phrase }
@@ -321,5 +372,19 @@ pub fn decide(view: View) -> Decision uses nothing {
   }
 
   planner = Planner.new(view)
-  Decision { view, plans: ranked(view.playable().map(phrase => planner.plan(phrase))) }
+  plans = view.playable().map(phrase => planner.plan(phrase))
+  leveled = with_ties_leveled(plans)
+  prove every at in 0..plans.size {
+    if view.hand.size > 1 { is_rated_within_prospects(view, leveled[at]) }
+  } by {
+    leveling_keeps_limits(view, leveled[at], plans[at])
+  }
+
+  prove every at in 0..plans.size {
+    if view.hand.size == 1 { leveled[at].gain == plans[at].gain }
+  } by {
+    leveling_keeps_whole_points(leveled[at], plans[at], plans)
+  }
+
+  Decision { view, plans: ranked(leveled) }
 }

@@ -273,3 +273,14 @@ test "the review doesn't say that one of two equal plays was worth the most" {
     "  Inti took over Llama with a 2, as no play was worth more.",
   ]
 }
+
+test "the review doesn't say that a play was worth the most, if one that's listed last ties it" {
+  review = last_reply(1908, "f\n\n\n\n\n\n\n\n\n\nreview")
+  turn = review[(review.find("Turn 6. Inti held 4 6 6 6 8.") else panic("no such turn"))..]
+  expect turn[2..6] == [
+    "  -0.2 Journey   [4] 1  2  3  6  5  dead end: Inti would be a 2 short",
+    "  -0.7 Moonrise  [4] 5  7  8        dead end: you showed no 7",
+    "  -0.2 Condor     2  5  6 [8] 7  6  dead end: you showed no 7",
+    "  Inti began Journey with a 4, as no play was worth more.",
+  ]
+}

@@ -66,6 +66,16 @@ fn plan_lines(view: View, plan: Plan) -> List<Text> {
 
 // Says why Inti ranked the first plan first.
 fn reason(decision: Decision) -> Text {
+  // What it says of the ratings is true of every other play, wherever that's listed.
+  claim if decision.plans is [chosen, _, ..] {
+    (result == "it was worth the most")
+      == every other in decision.plans[1..] { not other.gain >= chosen.gain }
+  }
+
+  claim if result == "no play was worth more" {
+    every other in decision.plans { not other.gain > decision.plans[0].gain }
+  }
+
   [best, second, ..] = decision.plans else {
     return if decision.plans.is_empty() {
       "there was no legal play"

@@ -76,7 +76,7 @@ fn reason(decision: Decision) -> Text {
     every other in decision.plans { not other.gain > decision.plans[0].gain }
   }
 
-  [best, second, ..] = decision.plans else {
+  [best, _, ..] = decision.plans else {
     return if decision.plans.is_empty() {
       "there was no legal play"
     } else {
@@ -88,7 +88,8 @@ fn reason(decision: Decision) -> Text {
     return "{avoided.phrase.tune.title} calls for a note you lack"
   }
 
-  if second.gain == best.gain { "no play was worth more" } else { "it was worth the most" }
+  is_tied = decision.plans[1..].any(plan => plan.gain == best.gain)
+  if is_tied { "no play was worth more" } else { "it was worth the most" }
 }
 
 fn fate(board: Board, tune: Tune) -> Text {

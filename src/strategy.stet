@@ -377,8 +377,6 @@ pub fn decide(view: View) -> Decision uses nothing {
   leveled = with_ties_leveled(plans)
   prove every at in 0..plans.size {
     if view.hand.size > 1 { is_rated_within_prospects(view, leveled[at]) }
-  } by {
-    leveling_keeps_limits(view, leveled[at], plans[at])
   }
 
   prove every at in 0..plans.size {

@@ -34,12 +34,6 @@ proof fn table_has_at_most_every_tune(view: View) {
   pigeonhole_in_range(view.board.phrases, phrase => Int(phrase.tune), 0, 24)
 }
 
-proof fn leveling_keeps_limits(view: View, leveled: Plan, plan: Plan) {
-  require is_same_but_for_rounding(leveled, plan)
-  require prospects.cover_rating(view, plan.phrase.tune, plan.gain)
-  claim is_rated_within_prospects(view, leveled)
-}
-
 // A last card's ratings are whole points, and no two different ones are close enough to tie.
 proof fn leveling_keeps_whole_points(leveled: Plan, plan: Plan, plans: [Plan]) {
   require is_same_but_for_rounding(leveled, plan) and plan.gain == F64(points_at_stake(plan.phrase))

@@ -3,11 +3,11 @@
 ## Open questions about the spec
 - **Should a rating treat a call as dropped, if the partner has shown they can't answer it?** Such a
   tune gets no chance of being finished, which is the settled meaning of not counting on a note. But
-  it's still rated as if the partner could answer, which halves the rivals' chance of it, and may use
-  up the one call that the partner answers. With `--seed 1886`, type o, Enter, m and hint. Inti has
-  shown it has no 8, yet the hint picks Orchid at +1.1 over Moonrise at +0.9, and both call for an 8.
-  Rated as dropped, they'd be -1.0 and -0.8. That would change about one game in 20, and many of the
-  ratings shown, with no gain in points that 8,000 games could measure.
+  it's still rated as if the partner could answer, which halves the rivals' chance of it, and may
+  use up the one call that the partner answers. With `--seed 1886`, type o, Enter, m and hint. Inti
+  has shown it has no 8, yet the hint picks Orchid at +1.1 over Moonrise at +0.9, and both call for
+  an 8. Rated as dropped, they'd be -1.0 and -0.8. That would change about one game in 20, and many
+  of the ratings shown, with no gain in points that 8,000 games could measure.
 - **Should a rating follow the order of play, in judging who reaches a dropped phrase first?** It
   takes the partner to come before a rival who dropped it, which is true for you and Inti, but not
   for Killa and Wayra. And it never puts a pair first on a phrase that it dropped itself, even once

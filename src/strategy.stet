@@ -343,6 +343,11 @@ pub fn decide(view: View) -> Decision uses nothing {
     every plan in result.plans { is_rated_within_prospects(view, plan) }
   }
 
+  // No tune is ever valued as the pair's own while it calls the partner for a note that they lack.
+  claim before Planner.worth(_, _, phrase) {
+    not (phrase.calls(view.seat().partner()) and partner_showed_lack(view, phrase, phrase.sounded))
+  }
+
   // The rating picks the play, among those that don't call for a note that the partner lacks.
   claim if result.plans.first() is some(chosen) {
     every plan in result.plans {

@@ -190,3 +190,42 @@ test "plays are listed by rating, and those that are worth the same in the table
     })
   }
 }
+
+// Tries each reply that the partner could make to the move, and returns the table's best worth.
+// They may answer one call or none, but not with a note that they have shown they lack.
+fn worth_with_best_reply(planner: Planner, hand: [Note], move: Move) -> F64 {
+  board = planner.view.board
+  partner = board.to_play.partner()
+  phrases = board.face_up().map(phrase => phrase.after(board.to_play, move))
+  notes = partner.half.notes.filter(note => not board.has_shown_lack(partner, note))
+  calls = phrases
+    .filter(phrase => phrase.status == :held(partner.pair))
+    .filter(phrase => notes.has(phrase.next_note()))
+
+  var best = -F64.infinity()
+  for reply in calls.map(phrase => Move.play(phrase.tune)) + [Move.pass] {
+    worth = phrases.sum(phrase => {
+      is_answered = reply == :play(phrase.tune)
+      planner.worth(hand, if is_answered { phrase } else { phrase.after(partner, :pass) })
+    })
+
+    best = max(best, worth)
+  }
+
+  best
+}
+
+test "a rating expects the best reply that the partner could make" (seed: Int, leader: Seat) {
+  each_position(seed, leader, round => {
+    view = round.view()
+    if view.hand.size == 1 { return }
+    planner = Planner.new(view)
+    passed = worth_with_best_reply(planner, view.hand, :pass)
+    for plan in decide(view).plans {
+      var hand = copy view.hand
+      _ = hand.remove(hand.find(plan.phrase.next_note()) else panic("not in hand"))
+      played = worth_with_best_reply(planner, hand, :play(plan.phrase.tune))
+      expect (plan.gain - (played - passed)).abs() < tie_margin
+    }
+  })
+}

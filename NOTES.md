@@ -1,13 +1,6 @@
 # Notes
 
 ## Open questions about the spec
-- **Should a rating treat a call as dropped, if the partner has shown they can't answer it?** Such a
-  tune gets no chance of being finished, which is the settled meaning of not counting on a note. But
-  it's still rated as if the partner could answer, which halves the rivals' chance of it, and may
-  use up the one call that the partner answers. With `--seed 1886`, type o, Enter, m and hint. Inti
-  has shown it has no 8, yet the hint picks Orchid at +1.1 over Moonrise at +0.9, and both call for
-  an 8. Rated as dropped, they'd be -1.0 and -0.8. That would change about one game in 20, and many
-  of the ratings shown, with no gain in points that 8,000 games could measure.
 - **Should a rating follow the order of play, in judging who reaches a dropped phrase first?** It
   takes the partner to come before a rival who dropped it, which is true for you and Inti, but not
   for Killa and Wayra. And it never puts a pair first on a phrase that it dropped itself, even once
@@ -27,6 +20,8 @@
 7. I always have a legal move, and every round ends.
 8. No plan counts on a note that could only be played after one of the pair has gone out.
 9. With a last card, Inti, the rivals and the hint take the most points that it can score.
+10. No rating, for any player, gains anything from the partner answering a call for a note that they
+    have shown they lack.
 
 ## Other rules that a player would notice
 - Play goes you, Killa, Inti, Wayra, and the rounds are led in that order. Equal totals are a draw.
@@ -39,6 +34,10 @@
 - A pair has no chance of a tune if, playing the rest of it between them, one of the two would play
   their last card before its last note. Every rating allows for that, for either pair. Such a play
   reads "dead end: you would go out first", or names Inti, unless another dead end applies.
+- A tune that calls the partner for a note that they have shown they lack is rated as if the pair
+  had dropped it, and doesn't use up the one call that the partner can answer. That goes for every
+  face-up tune, after the play and after the pass that it's compared with. A tune that needs the
+  note only later can't be finished either, but isn't rated as dropped for that.
 - A last card is rated at the points of the tune that it finishes, or +0.0, without the 3 for going
   out.
 - Plays are listed by rating, and equal ones in the table's order. Ratings that are less than a

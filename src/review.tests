@@ -25,7 +25,7 @@ test "the review gives the evidence, every play that was weighed, and the choice
     "Turn 1. Inti held 2 2 2 4 4 6 6 6 8 8.",
     "  You showed no 3, by passing.",
     "  +2.2 Puma      [6] 7  8           counts on your 7 (over 99%)",
-    "  -1.1 Valley    [6] 3  2  1        dead end: you showed no 3",
+    "  -2.3 Valley    [6] 3  2  1        dead end: you showed no 3",
     "  Inti began Puma with a 6, as it was worth the most.",
     "  In the end, Puma went unfinished.",
     "",

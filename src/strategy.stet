@@ -155,7 +155,13 @@ fn expected_lead(phrase: Phrase, ours: F64, theirs: F64, we_try_first: Bool) -> 
   lead * F64(phrase.tune.points()) * discount_per_note.powi(phrase.tune.notes.size - phrase.sounded)
 }
 
-// The partner can answer only one call, so any others that they face are valued as dropped.
+// Says whether the phrase calls the partner, for a note that they haven't shown they lack.
+fn Planner.partner_may_answer(self, phrase: Phrase) -> Bool {
+  partner = @view.seat().partner()
+  phrase.calls(partner) and not @view.board.has_shown_lack(partner, phrase.next_note())
+}
+
+// The partner answers at most one call, of those that they may. The rest are valued as dropped.
 fn Planner.worth_after(self, hand: [Note], move: Move) -> F64 {
   claim prospects.from_table(@view, hand.size, @view.board.face_up(), move).cover(result, 1e-6)
 
@@ -170,7 +176,7 @@ fn Planner.worth_after(self, hand: [Note], move: Move) -> F64 {
 
     phrase = before.after(seat, move)
     unanswered = @worth(hand, phrase.after(seat.partner(), :pass))
-    answered = if phrase.calls(seat.partner()) { @worth(hand, phrase) } else { unanswered }
+    answered = if @partner_may_answer(phrase) { @worth(hand, phrase) } else { unanswered }
     spec added = prospects.from_phrase(@view, hand.size, before, move)
     spec next = prospects.from_table(@view, hand.size, phrases[..at + 1], move)
     prove next.ours == limit.ours + added.ours and next.theirs == limit.theirs + added.theirs

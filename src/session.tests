@@ -340,3 +340,24 @@ test "a tune that needs a note that Inti lacks, but not next, isn't rated as dro
     "Which tune: l, o or d?",
   ]
 }
+
+test "the hint doesn't say that Inti hinted at a note whose six cards have all been played" {
+  // Inti's tunes still need a 2 in the first game and an 8 in the second, and none is left.
+  expect last_reply(2098, "\n\n\n\n\n\n\nhint")[1..] == [
+    "  Inti showed no 4, by beginning Weaver when called.",
+    "  +0.0 Valley     6 [3] 2  1        dead end: Inti can't have all it needs",
+    "         and drops Weaver",
+    "  +0.0 Weaver     2  3 [5] 4  1     dead end: Inti showed no 4",
+    "         and drops Valley",
+    "In your seat, Inti would play on Valley.",
+    "Which tune: w or v?",
+  ]
+
+  expect last_reply(1247, "r\nr\nr\nk\n\np\ni\nhint")[1..] == [
+    "  Inti hinted at 6, by choice of tune.",
+    "  +0.0 Island     1 [3] 6  5  4     dead end: you would be a 5 short",
+    "         and drops Condor",
+    "In your seat, Inti would play on Island.",
+    "Your only play is Island. Press Enter to play it.",
+  ]
+}

@@ -1,5 +1,5 @@
 // Works out what another player probably holds, from one player's view.
-import ./board { Board, copies_per_note }
+import ./board { Board, copies_per_note, times_sounded }
 import ./phrase { Phrase }
 import ./scale { Note, Seat }
 import ./view { View }
@@ -17,6 +17,13 @@ pub type Guess { candidates: List<Candidate> }
 // A player who begins a tune probably holds its later notes from their own half. Such a hint lasts
 // while their pair holds the phrase and the note is still to come.
 pub fn hinted_notes(board: Board, seat: Seat) -> List<Note> {
+  // For all that the table has seen, the player could still hold each of them.
+  claim every note in result {
+    seat.owns(note)
+      and not board.has_shown_lack(seat, note)
+      and times_sounded(board.phrases, note) < 6
+  }
+
   chosen = board.phrases.filter(phrase => {
     phrase.status == :held(seat.pair)
       and board.turns.any(turn => turn.seat == seat and turn.played_on == Phrase.new(phrase.tune))

@@ -1,4 +1,6 @@
+import random
 import ./phrase { Move }
+import ./round { Round }
 import ./scale { Note }
 import ./strategy { decide }
 
@@ -53,3 +55,56 @@ expect outlook_text(each(Seat.you, Seat.inti), :goes_out_first(:inti))
   == "dead end: Inti would go out first"
 
 expect outlook_text(:inti, :in_hand) == "the rest is in hand"
+
+// Works out from the turns so far which notes the player has hinted at, and could still hold.
+fn expected_hints(board: Board, seat: Seat) -> List<Text> {
+  played = board.turns.filter_map(turn => turn.played_on).map(phrase => phrase.next_note())
+  begun = board.turns
+    .filter(turn => turn.seat == seat and turn.played_on?.sounded == 0)
+    .filter_map(turn => turn.played_on?.tune)
+
+  to_come = board.phrases
+    .filter(phrase => begun.has(phrase.tune))
+    .filter(phrase => phrase.status == :held(seat.pair))
+    .flat_map(phrase => phrase.remaining())
+
+  notes = seat.half.notes
+    .filter(note => to_come.has(note))
+    .filter(note => not board.has_shown_lack(seat, note))
+    .filter(note => played.count(card => card == note) < 6)
+
+  if notes.is_empty() { return [] }
+  ["  {seat.title} hinted at {note_series(notes, "and")}, by choice of tune."]
+}
+
+fn hints_in(lines: [Text]) -> List<Text> { lines.filter(line => line.contains("hinted")) }
+
+// A hinted note is gone in only a few rounds, so this plays a few hundred.
+test "the hint and the review name just the hinted notes that could be held at that turn" {
+  set_time_limit(120s)
+  for seed in 0..300 {
+    var rng = random.new(seed)
+    var round = Round.deal(Seat.all[seed % 4], edit rng)
+    var decisions = List<Decision>(), reviewed = List<Text>()
+    while not round.board.is_over() {
+      view = round.view()
+
+      // Neither of them gives any inferences for a pass.
+      hints = if view.playable().is_empty() {
+        List<Text>()
+      } else {
+        expected_hints(view.board, view.seat().partner())
+      }
+
+      if view.seat() == :you { expect hints_in(hint_lines(decide(view))) == hints }
+      if view.seat() == :inti {
+        decisions.push(decide(view))
+        reviewed.append(hints)
+      }
+
+      round.play(rng.choice(view.playable()).map(phrase => Move.play(phrase.tune)) else Move.pass)
+    }
+
+    expect hints_in(review_lines(1, Record { board: round.board, decisions })) == reviewed
+  }
+}

@@ -6,9 +6,6 @@
   for Killa and Wayra. And it never puts a pair first on a phrase that it dropped itself, even once
   the rivals have let it go. Mending the first would change about one game in 20, with no gain that
   8,000 games could measure.
-- **Should "hinted at" leave out a note whose six cards have all been played?** It leaves out only
-  the notes that the partner has shown they lack. With `--seed 2098`, press Enter seven times and
-  type hint, and it says "Inti hinted at 2" when no 2 is left. No rating or choice depends on it.
 
 ## Rules that must always hold
 1. I only ever hold notes from my own half of the scale.
@@ -22,6 +19,8 @@
 9. With a last card, Inti, the rivals and the hint take the most points that it can score.
 10. No rating, for any player, gains anything from the partner answering a call for a note that they
     have shown they lack.
+11. The hint and the review never say that a player hinted at a note that they had shown they
+    lacked, or whose six cards had all been played.
 
 ## Other rules that a player would notice
 - Play goes you, Killa, Inti, Wayra, and the rounds are led in that order. Equal totals are a draw.
@@ -30,7 +29,8 @@
 - A tune whose first note is known to be gone is skipped, and never turned up.
 - A tune may be typed by its whole name, and `pass` may be typed. Case doesn't matter.
 - The rivals reason as Inti does, each from their own view. A hint uses only yours.
-- Choosing a tune suggests that a player holds its later notes, but that is never taken as sure.
+- Choosing a tune suggests that a player holds its later notes, but that is never taken as sure. The
+  "hinted at" line names those that they could still hold at that turn, and is left out if none is.
 - A pair has no chance of a tune if, playing the rest of it between them, one of the two would play
   their last card before its last note. Every rating allows for that, for either pair. Such a play
   reads "dead end: you would go out first", or names Inti, unless another dead end applies.

@@ -30,7 +30,9 @@ pub fn hinted_notes(board: Board, seat: Seat) -> List<Note> {
   })
 
   seat.half.notes.filter(note => {
-    chosen.any(phrase => phrase.remaining().has(note)) and not board.has_shown_lack(seat, note)
+    chosen.any(phrase => phrase.remaining().has(note))
+      and not board.has_shown_lack(seat, note)
+      and board.copies_played(note) < copies_per_note
   })
 }
 

@@ -1,11 +1,7 @@
 # Notes
 
 ## Open questions about the spec
-- **Should a rating follow the order of play, in judging who reaches a dropped phrase first?** It
-  takes the partner to come before a rival who dropped it, which is true for you and Inti, but not
-  for Killa and Wayra. And it never puts a pair first on a phrase that it dropped itself, even once
-  the rivals have let it go. Mending the first would change about one game in 20, with no gain that
-  8,000 games could measure.
+None.
 
 ## Rules that must always hold
 1. I only ever hold notes from my own half of the scale.
@@ -41,8 +37,8 @@
 - A last card is rated at the points of the tune that it finishes, or +0.0, without the 3 for going
   out.
 - Plays are listed by rating, and equal ones in the table's order. Ratings that are less than a
-  billionth of a point apart are equal. A play that calls for a note that the partner has shown they
-  lack comes last.
+  billionth of a point apart are equal, with any number of cards in hand. A play that calls for a
+  note that the partner has shown they lack comes last.
 - A round can be reviewed only once it's over, since the review shows Inti's hand.
 - A seed fixes all four deals, whatever is played. Nothing is saved.
 - `quit` and the end of the input exit with 0, input that can't be read with 1, and a bad option

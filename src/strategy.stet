@@ -129,8 +129,8 @@ fn Planner.worth(self, hand: [Note], phrase: Phrase) -> F64 {
   we_try_first = match phrase.status {
     :open | :faded => return 0.0
     :scored(pair) | :held(pair) => pair == seat.pair
-    // This takes the partner to come before the rival who dropped it, though in the order of play
-    // only you and Inti do. NOTES.md asks whether to change that.
+    // This is only an estimate. It takes the partner to come before the rival who dropped it,
+    // though in the order of play only you and Inti do.
     :dropped(pair) => pair != seat.pair and phrase.is_offered_to(seat.partner())
   }
 

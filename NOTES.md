@@ -8,7 +8,7 @@ None.
 2. A phrase moves on one note at a time, in order, and only by a card that its player held.
 3. A phrase scores once, for the pair that plays its last note.
 4. If a pair stumbles, the other pair can take over the phrase and all its points.
-5. My partner never sees my hand, and I see no other hand until the round is over.
+5. My partner never sees my hand, and I see no other hand until the real round is over.
 6. My partner never counts on a note that I have shown I lack, and I really do lack every such note.
 7. I always have a legal move, and every round ends.
 8. No plan counts on a note that could only be played after one of the pair has gone out.
@@ -17,6 +17,11 @@ None.
     have shown they lack.
 11. The hint and the review never say that a player hinted at a note that they had shown they
     lacked, or whose six cards had all been played.
+12. Practice never changes the real game: its totals, its winner, its later deals and its reviews
+    are as if I had never practiced.
+13. If I repeat my real moves in practice, from any turn, the round goes exactly as it did.
+14. Neither `review me` nor `retry` shows me another hand or a face-down tune of a round that isn't
+    over.
 
 ## Other rules that a player would notice
 - Play goes you, Killa, Inti, Wayra, and the rounds are led in that order. Equal totals are a draw.
@@ -39,7 +44,22 @@ None.
 - Plays are listed by rating, and equal ones in the table's order. Ratings that are less than a
   billionth of a point apart are equal, with any number of cards in hand. A play that calls for a
   note that the partner has shown they lack comes last.
-- A round can be reviewed only once it's over, since the review shows Inti's hand.
+- A round can be reviewed only once it's over, since the review shows Inti's hand. `review me` picks
+  its round and refuses as `review` does. Both tell of real rounds, also during and after practice.
+- My turns are numbered from 1, with passes and forced plays. `review me` shows those with two or
+  more legal plays, with the inferences and ratings that `hint` gave or would have given then.
+- My play matched if the hint chose it, and tied if it was rated equal to the hint's choice. One
+  that was rated higher, but that the hint avoided for Inti's sake, is neither, and cost nothing.
+- The turn that cost the most is the one rated furthest below the hint's choice. Losses that are
+  less than a billionth of a point apart are equal, and the earliest is named. With no loss, none
+  is.
+- `retry` is refused during a real round, then for a round that isn't 1 to 4, then for one that
+  hasn't been played, then for a turn that I didn't have. A refusal changes nothing, even in
+  practice.
+- `retry` in practice starts afresh from the real round, by default the latest one and its turn 1.
+  When practice ends, or after `back`, I'm at the prompt that I left.
+- Anything else after `retry` or `review me` makes an unknown command. As after `review`, so does a
+  number that doesn't fit in 64 bits.
 - A seed fixes all four deals, whatever is played. Nothing is saved.
 - `quit` and the end of the input exit with 0, input that can't be read with 1, and a bad option
   with 2.

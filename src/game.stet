@@ -11,13 +11,31 @@ import ./view { View }
 
 pub const rounds_per_game = 4
 
-// A round that is over, with the decisions that Inti made in it.
-pub data Record { board: Board, decisions: List<Decision> }
+// A round that is over.
+pub data Record {
+  board: Board,
+  decisions: List<Decision>,    // Inti's
+  your_turns: List<Round>,      // the round as it stood just before each
+  hands_left: [List<Note>; 4],  // indexed by seat
+}
+
+// Returns what you could see at each of your turns.
+pub fn Record.your_views(self) -> List<View> { @your_turns.map(round => round.view()) }
+
+// Returns what a player held when the table had taken this many turns.
+pub fn Record.hand_after(self, turns_taken: Size, seat: Seat) -> List<Note> {
+  played_since: List<Note> = @board.turns[turns_taken..]
+    .filter(turn => turn.seat == seat)
+    .filter_map(turn => turn.played_on?.next_note())
+
+  (@hands_left[Int(seat)] + played_since).sorted()
+}
 
 pub type Game {
   rng: Rng,
   round: Round,
   decisions: List<Decision> = [],  // Inti's in this round, which are hidden until it's over
+  your_turns: List<Round> = [],    // this round before each of them, which is hidden too
   pub readonly records: List<Record> = [],
 }
   // Nothing is added to the records, which the review shows, while a round is being played.
@@ -123,10 +141,18 @@ fn Game.play(edit self, move: Move) {
   claim if fails reason { (old @round).view().refusal(move) == reason }
   claim if succeeds { is_counted_once(old self, self, move) } else { identical(self, old self) }
 
+  your_turn: Round? = if @round.board.to_play == :you { @round } else { none }
+
   // allow(slow-guard): checking that the round is still on costs nothing beside a turn.
   @round.play(move)
+  if your_turn is some(before) { @your_turns.push(before) }
   if @round.board.is_over() {
-    @records.push(Record { board: @round.board, decisions: replace(edit @decisions, []) })
+    @records.push(Record {
+      board: @round.board,
+      decisions: replace(edit @decisions, []),
+      your_turns: replace(edit @your_turns, []),
+      hands_left: @round.reveal_hands(),
+    })
   }
 }
 

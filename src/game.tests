@@ -43,6 +43,27 @@ test "a record has one decision for each of Inti's turns, and it's the move that
   }
 }
 
+test "a record has the round before each of your turns, and every player's hand at theirs" {
+  seed = each(0..10)
+  var rounds: List<List<Round>> = [[Game.new(seed).round], [], [], []]
+  game = play_through(seed, 1, now => {
+    if not now.board().is_over() { rounds[now.round_number() - 1].push(now.round) }
+  })
+
+  for index, record in game.records {
+    expect record.your_turns == rounds[index].filter(round => round.board.to_play == :you)
+    for turns_taken, round in rounds[index] {
+      expect record.hand_after(turns_taken, round.board.to_play) == round.view().hand
+    }
+  }
+}
+
+test "a refused move isn't recorded as a turn" {
+  var game = Game.new(7)
+  expect game.play_yours(:pass) fails :must_play(_)
+  expect game.your_turns.is_empty()
+}
+
 test "a seed fixes all four deals, whatever is played" {
   var rng = random.new(5), dealt = 0
   deals = Seat.all.map(leader => Round.deal(leader, edit rng))

@@ -10,6 +10,11 @@ fn inti_decides(book: [Tune], moves: [Move], hand: [Note]) -> Decision {
   decide(View { hand, board })
 }
 
+// Inti's review needs only the board and the decisions.
+fn record_of(board: Board, decisions: [Decision]) -> Record {
+  Record { board, decisions, your_turns: [], hands_left: [[], [], [], []] }
+}
+
 expect [0.0, 0.001, 0.5, 0.999, 1.0].map(chance => percent(chance))
   == ["0%", "under 1%", "50%", "over 99%", "100%"]
 
@@ -18,9 +23,9 @@ expect [-0.04, -1.26, 2.0].map(points => signed(points)) == ["+0.0", "-1.3", "+2
 test "the review gives the evidence, every play that was weighed, and the choice" {
   book: List<Tune> = [:ember, :valley, :puma]
   decision = inti_decides(book, [:pass, :play(:ember)], [2, 2, 2, 4, 4, 6, 6, 6, 8, 8])
-  var board = decision.view.board
+  var board = copy decision.view.board
   board.apply(decision.move(), book)
-  expect review_lines(2, Record { board, decisions: [decision] }) == [
+  expect review_lines(2, record_of(board, [decision])) == [
     "--- Review of round 2 ---",
     legend,
     "",
@@ -105,6 +110,6 @@ test "the hint and the review name just the hinted notes that could be held at t
       round.play(rng.choice(view.playable()).map(phrase => Move.play(phrase.tune)) else Move.pass)
     }
 
-    expect hints_in(review_lines(1, Record { board: round.board, decisions })) == reviewed
+    expect hints_in(review_lines(1, record_of(round.board, decisions))) == reviewed
   }
 }

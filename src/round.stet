@@ -80,6 +80,13 @@ pub fn Round.deal(leader: Seat, edit rng: Rng) -> Round {
 // Only claims can call this, so it shows nothing to the game.
 pub spec fn Round.hand_of(self, seat: Seat) -> [Note] { @hands[Int(seat)] }
 
+// Lays all four hands on the table, indexed by seat.
+pub fn Round.reveal_hands(self) -> [List<Note>; 4] {
+  proved require @board.is_over()
+
+  @hands
+}
+
 pub proof fn ends_when_a_hand_or_the_table_is_empty(round: Round) {
   claim round.board.is_over()
     == ((any seat: Seat { round.hand_of(seat).is_empty() })

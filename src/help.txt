@@ -15,6 +15,7 @@ the face-up tunes a note at a time. Your rivals Killa and Wayra want them too.
 Type a tune's letter to play on it, or one of these:
   hint      weigh your plays as Inti would, from what you can see
   review    explain Inti's decisions in the last round (or name one: review 2)
+  review me go over your own choices in the same way (or: review me 2)
   table     show the table again
   help      show these rules
   quit      leave the game

@@ -1,9 +1,9 @@
-// Explains decisions, from the reasons that were recorded when they were made.
+// Explains decisions, from only what their players could see when they were made.
 import ./board { Board, Lack }
 import ./game { Record }
 import ./inference { hinted_notes }
 import ./scale { Seat }
-import ./strategy { Decision, Outlook, Plan }
+import ./strategy { Decision, Outlook, Plan, decide }
 import ./tunes { Tune }
 import ./view { View }
 import ./wording { action, cards, melody, name_of, note_series, one, pair_name, possessive, titles }
@@ -123,6 +123,59 @@ pub fn review_lines(number: Int, record: Record) -> List<Text> {
     lines.append(decision_lines(decision, record.board))
   }
 
+  lines + [""]
+}
+
+// One of your turns with two or more legal plays. The advice is the hint's, from what you saw then.
+data Choice { turn: Int, advice: Decision, played: Plan }
+
+fn Choice.advised(self) -> read Plan { @advice.plans[0] }
+
+fn Choice.matched_or_tied(self) -> Bool { @played.gain == @advised().gain }
+
+fn your_choices(record: Record) -> List<Choice> {
+  var choices = List<Choice>()
+  for index, view in record.your_views() {
+    advice = decide(view)
+    if advice.plans.size < 2 { continue }
+    phrase = record.board.turns[view.board.turns.size].played_on
+    played = advice.plans.first_where(plan => plan.phrase == phrase)
+      else panic("the hint weighs every legal play")
+
+    choices.push(Choice { turn: index + 1, played, advice })
+  }
+
+  choices
+}
+
+fn comparison(choice: Choice) -> Text {
+  advised = choice.advised().phrase.tune
+  if choice.played.phrase.tune == advised { return "as Inti would have" }
+  if choice.matched_or_tied() { return "which tied with {advised.title}" }
+  "but Inti would have played on {advised.title}"
+}
+
+fn choice_lines(choice: Choice, record: Record) -> List<Text> {
+  view = choice.advice.view
+  intis_hand = record.hand_after(view.board.turns.size, :inti)
+  ["Turn {choice.turn}. You held {cards(view.hand)}, and Inti held {cards(intis_hand)}."]
+    + workings(choice.advice)
+    + [
+      "  You {action(:you, choice.played.phrase)}, {comparison(choice)}.",
+      "  In the end, {fate(record.board, choice.played.phrase.tune)}.",
+    ]
+}
+
+pub fn your_review_lines(number: Int, record: Record) -> List<Text> {
+  var lines: List<Text> = ["--- Review of your play in round {number} ---", legend]
+  for rival in [Seat.killa, Seat.wayra] {
+    lines.push("{rival.title} was dealt {cards(record.hand_after(0, rival))}.")
+  }
+
+  choices = your_choices(record)
+  for choice in choices { lines.append([""] + choice_lines(choice, record)) }
+  matched = choices.count(choice => choice.matched_or_tied())
+  lines.extend(["", "Choices that matched or tied with Inti's: {matched} of {choices.size}."])
   lines + [""]
 }
 

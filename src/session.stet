@@ -10,15 +10,28 @@ import ./tunes { Tune }
 
 const help: Str = embed "help.txt"
 
-type Command = proceed | move(Move) | review(round: Int?) | hint | table | help | quit | unknown
+// Whose play a review goes over.
+type Subject = inti | you
+
+type Command =
+  | proceed
+  | move(Move)
+  | review(Subject, round: Int?)
+  | hint
+  | table
+  | help
+  | quit
+  | unknown
 
 fn parse(line: Str) -> Command {
   words = line.lower_ascii()
   match words.words().list() {
     [] => :proceed
     ["pass"] => :move(:pass)
-    ["review"] => :review(none)
-    ["review", number] => if number.to_int() is some(round) { :review(round) } else { :unknown }
+    ["review"] => :review(:inti, none)
+    ["review", "me"] => :review(:you, none)
+    ["review", "me", round] => :review(:you, round.to_int() else return :unknown)
+    ["review", round] => :review(:inti, round.to_int() else return :unknown)
     ["hint"] => :hint
     ["table"] => :table
     ["help" | "h" | "?"] => :help
@@ -81,7 +94,7 @@ fn action_for(game: Game, line: Str) -> Action {
   match parse(line) {
     :proceed => next_action(game)
     :move(move) => attempt(game, move)
-    :review(round) => :say(review_lines(game.records, round))
+    :review(subject, round) => :say(review_lines(game.records, subject, round))
     :hint => :say(hint_lines(game))
     :table => :say(position_lines(game))
     :help => :say(help_lines())
@@ -98,13 +111,16 @@ fn hint_lines(game: Game) -> List<Text> {
 }
 
 // With no round named, this shows the latest one that is over.
-fn review_lines(records: [Record], round: Int?) -> List<Text> {
+fn review_lines(records: [Record], subject: Subject, round: Int?) -> List<Text> {
   number = round else max(records.size, 1)
   if not 1 <= number <= rounds_per_game { return ["The rounds are 1 to {rounds_per_game}."] }
   record = records.get(number - 1)
     else return ["The review shows Inti's cards, so it waits until round {number} is over."]
 
-  review.review_lines(number, record)
+  match subject {
+    :inti => review.review_lines(number, record)
+    :you => review.your_review_lines(number, record)
+  }
 }
 
 // An empty line does the next thing, if there's no choice to make.

@@ -5,6 +5,8 @@ expect parse("E") == :move(:play(:ember))
 expect parse("e e") == :unknown
 expect parse("q") == :quit
 expect parse("review two") == :unknown
+expect parse(" Review  ME 2") == :review(:you, 2)
+expect parse(each("review me two", "review me 1 2", "review me me", "review 1 me")) == :unknown
 expect parse(" \t") == :proceed
 
 expect verdict(0) == "The game is a draw."
@@ -98,6 +100,7 @@ fn expect_round_fits_80_columns(seed: Int) {
   }
 
   session.respond("review")
+  session.respond("review me")
   for line in session.take_output() { expect line.size <= 80 }
 }
 
@@ -207,7 +210,7 @@ test "two deals that look alike to you get the same replies, until a move differ
     move = decide(view).move()
     refused =
       Tune.all.filter(tune => view.refusal(:play(tune)) is not none).map(tune => "{tune.name}")
-    for line in refused + ["hint", "table", "review", "review 1", "help", "what?"] {
+    for line in refused + ["hint", "table", "review", "review 1", "review me", "help", "what?"] {
       expect reply_to(edit a, line) == reply_to(edit b, line)
     }
 
@@ -360,4 +363,104 @@ test "the hint doesn't say that Inti hinted at a note whose six cards have all b
     "In your seat, Inti would play on Island.",
     "Your only play is Island. Press Enter to play it.",
   ]
+}
+
+test "review me picks its round, and refuses, as review does" {
+  var session = Session.new(7)
+  for over in 0..=rounds_per_game {
+    for number in ["", "-1", "0", "1", "2", "3", "4", "5", "9"] {
+      intis = reply_to(edit session, "review {number}")[0]
+      expect reply_to(edit session, "review me {number}")[0]
+        == intis.replace("Review of", "Review of your play in")
+    }
+
+    if over < rounds_per_game { finish_round(edit session) }
+    if session.game.stage() == :between_rounds { session.respond("") }
+  }
+}
+
+// Kantu was rated higher than the hint's choice, which doesn't call Inti for a note that it lacks.
+test "review me goes over each choice, and a play that was rated higher isn't a match or a loss" {
+  reply = last_reply(166, "\n\n\nf\n\nu\n\n\nk\n\np\nReview Me 1")
+  expect reply[..reply.size - 1] == [
+    "--- Review of your play in round 1 ---",
+    "Each play is rated by the points it should gain over the rivals, on all tunes.",
+    "Killa was dealt 1 1 1 1 1 3 3 5 5 7.",
+    "Wayra was dealt 2 2 4 4 6 6 8 8 8 8.",
+    "",
+    "Turn 4. You held 3 3 3 3 7 7 7 7, and Inti held 2 2 2 4 4 6 6.",
+    "  +2.1 Fiesta    [3] 4  7  8  7     counts on Inti's 4 and 8 (79%)",
+    "  -1.1 Ember     [3] 2  1           dead end: you would be a 1 short",
+    "  You began Fiesta with a 3, as Inti would have.",
+    "  In the end, Fiesta faded.",
+    "",
+    "Turn 6. You held 3 3 7 7 7 7, and Inti held 2 2 2 4 6.",
+    "  +1.5 Uplands   [3] 6  7  8        counts on Inti's 6 and 8 (65%)",
+    "         and drops Snowmelt",
+    "  -1.0 Ember     [3] 2  1           dead end: you would be a 1 short",
+    "         and drops Snowmelt",
+    "  You began Uplands with a 3, as Inti would have.",
+    "  In the end, Killa and Wayra scored Uplands.",
+    "",
+    "Turn 9. You held 3 7 7, and Inti held 2 2 2.",
+    "  Inti showed no 6, by passing.",
+    "  Inti showed no 8, by passing.",
+    "  -0.8 Ember     [3] 2  1           dead end: you would be a 1 short",
+    "  +0.0 Kantu     [7] 8  5  6        dead end: Inti showed no 8",
+    "  You began Kantu with a 7, but Inti would have played on Ember.",
+    "  In the end, Kantu faded.",
+    "",
+    "Turn 11. You held 7, and Inti held 2 2.",
+    "  Inti showed no 6, by passing.",
+    "  Inti showed no 8, by passing.",
+    "  +0.0 Thunder   [7] 4  3  1  2  3  dead end: you would be a 3 short",
+    "         and drops Ember",
+    "  +0.0 Puma       6 [7] 8           dead end: Inti showed no 8",
+    "         and drops Ember",
+    "  You took over Puma with a 7, which tied with Thunder.",
+    "  In the end, Puma faded.",
+    "",
+    "Choices that matched or tied with Inti's: 3 of 4.",
+    "",
+  ]
+}
+
+test "review me has a count even if there was never a choice" {
+  reply = last_reply(110, "\n\n\n\n\n\n\n\n\n\nreview me")
+  expect reply[..reply.size - 1] == [
+    "--- Review of your play in round 1 ---",
+    "Each play is rated by the points it should gain over the rivals, on all tunes.",
+    "Killa was dealt 1 1 1 3 5 5 5 5 5 7.",
+    "Wayra was dealt 2 2 2 4 4 4 6 6 6 8.",
+    "",
+    "Choices that matched or tied with Inti's: 0 of 0.",
+    "",
+  ]
+}
+
+test "review me repeats what the hint said at each choice, in every round" (seed: Int) {
+  set_time_limit(120s)
+  var session = Session.new(seed), rng = random.stream(seed, 1)
+  for _ in 0..rounds_per_game {
+    if session.game.stage() == :between_rounds { session.respond("") }
+    var expected = List<Text>(), turn = 0
+    while session.game.stage() == :your_turn {
+      turn += 1
+      playable = session.game.your_view().playable()
+      if playable.size > 1 {
+        hint = reply_to(edit session, "hint")
+        expected.append(["Turn {turn}"] + hint[1..hint.size - 2])
+      }
+
+      session.respond(rng.choice(playable)?.tune.name else "pass")
+    }
+
+    shown = reply_to(edit session, "review me").filter_map(line => {
+      if line.starts_with("Turn ") and line.contains("You held") { return "{line.cut('.').0}" }
+      is_outcome = line.starts_with("  You ") or line.starts_with("  In the end")
+      if line.starts_with("  ") and not is_outcome { line } else { none }
+    })
+
+    expect shown == expected
+  }
 }

@@ -19,8 +19,8 @@ pub fn reply_hides_other_hands(take a: Session, take b: Session, line: Str) -> P
     fails nothing {
   proved require a.game.looks_like(b.game) and a.output == b.output and a.has_ended == b.has_ended
 
-  // A review is meant to show Inti's cards, but only from the records of rounds that are over.
-  proved require if parse(line) is :review(_) { identical(a.game.records, b.game.records) }
+  // A review is meant to show other hands, but only from the records of rounds that are over.
+  proved require if parse(line) is :review(_, _) { identical(a.game.records, b.game.records) }
   claim result
 
   proof actions_agree(a.game, b.game, line)
@@ -46,7 +46,7 @@ proof fn replies_agree(a: Game, b: Game, action: Action) {
 
 proof fn actions_agree(a: Game, b: Game, line: Str) {
   require a.looks_like(b)
-  require if parse(line) is :review(_) { identical(a.records, b.records) }
+  require if parse(line) is :review(_, _) { identical(a.records, b.records) }
   claim if action_for(a, line) returns x and action_for(b, line) returns y { x == y }
 
   positions_agree(a, b)

@@ -3,7 +3,7 @@ import ./board { Board, Lack }
 import ./game { Record }
 import ./inference { hinted_notes }
 import ./scale { Seat }
-import ./strategy { Decision, Outlook, Plan, decide }
+import ./strategy { Decision, Outlook, Plan, decide, is_tie }
 import ./tunes { Tune }
 import ./view { View }
 import ./wording { action, cards, melody, name_of, note_series, one, pair_name, possessive, titles }
@@ -133,6 +133,19 @@ fn Choice.advised(self) -> read Plan { @advice.plans[0] }
 
 fn Choice.matched_or_tied(self) -> Bool { @played.gain == @advised().gain }
 
+// This is negative for a play that was rated higher, but that the hint avoided for Inti's sake.
+fn Choice.loss(self) -> F64 { @advised().gain - @played.gain }
+
+// Finds the earliest of the greatest losses, if there's any loss at all.
+fn find_costliest(losses: [F64]) -> Size? {
+  var greatest = 0.0
+  for loss in losses {
+    if loss > greatest { greatest = loss }
+  }
+
+  losses.find_where(loss => loss > 0.0 and is_tie(loss, greatest))
+}
+
 fn your_choices(record: Record) -> List<Choice> {
   var choices = List<Choice>()
   for index, view in record.your_views() {
@@ -176,6 +189,11 @@ pub fn your_review_lines(number: Int, record: Record) -> List<Text> {
   for choice in choices { lines.append([""] + choice_lines(choice, record)) }
   matched = choices.count(choice => choice.matched_or_tied())
   lines.extend(["", "Choices that matched or tied with Inti's: {matched} of {choices.size}."])
+  if find_costliest(choices.map(choice => choice.loss())) is some(at) {
+    turn = choices[at].turn
+    lines.push("Turn {turn} cost the most. To try it again, type retry {number} {turn}.")
+  }
+
   lines + [""]
 }
 

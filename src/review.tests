@@ -20,6 +20,12 @@ expect [0.0, 0.001, 0.5, 0.999, 1.0].map(chance => percent(chance))
 
 expect [-0.04, -1.26, 2.0].map(points => signed(points)) == ["+0.0", "-1.3", "+2.0"]
 
+expect find_costliest([]) is none
+expect find_costliest([0.0, -0.8]) is none
+expect find_costliest([0.0, 1.01, -3.0, 1.04, 0.5]) == 3
+expect find_costliest([0.1, 0.3, 0.1 + 0.2]) == 1
+expect find_costliest([1.0, 1.0 + 2e-9]) == 1
+
 test "the review gives the evidence, every play that was weighed, and the choice" {
   book: List<Tune> = [:ember, :valley, :puma]
   decision = inti_decides(book, [:pass, :play(:ember)], [2, 2, 2, 4, 4, 6, 6, 6, 8, 8])

@@ -464,3 +464,41 @@ test "review me repeats what the hint said at each choice, in every round" (seed
     expect shown == expected
   }
 }
+
+test "review me names the turn that cost the most" {
+  reply = last_reply(0, "f\n\n\nr\n\n\n\n\no\n\nreview me")
+  expect reply[..reply.size - 1] == [
+    "--- Review of your play in round 1 ---",
+    "Each play is rated by the points it should gain over the rivals, on all tunes.",
+    "Killa was dealt 1 3 3 3 5 5 5 5 7 7.",
+    "Wayra was dealt 2 2 4 4 6 6 6 8 8 8.",
+    "",
+    "Turn 1. You held 1 1 1 3 3 3 5 5 7 7, and Inti held 2 2 2 2 4 4 4 8 8 8.",
+    "  +2.4 Fiesta    [3] 4  7  8  7     counts on Inti's 4 and 8 (96%)",
+    "  +2.3 Dawn      [1] 2  3  4        counts on Inti's 2 and 4 (96%)",
+    "  +2.1 Llama     [1] 2  1           counts on Inti's 2 (98%)",
+    "  You began Fiesta with a 3, as Inti would have.",
+    "  In the end, you and Inti scored Fiesta.",
+    "",
+    "Turn 4. You held 1 1 1 3 3 5 5, and Inti held 2 2 2 2 4 4 8.",
+    "  Inti hinted at 8, by choice of tune.",
+    "  +2.0 Llama     [1] 2  1           counts on Inti's 2 (94%)",
+    "         and drops Bells",
+    "  -0.8 River     [5] 8  7  6  3  4  dead end: you would be a 7 short",
+    "         and drops Bells",
+    "  You began River with a 5, but Inti would have played on Llama.",
+    "  In the end, Killa and Wayra scored River.",
+    "",
+    "Turn 9. You held 3 5, and Inti held 2 2 4.",
+    "  Inti showed no 6, by passing.",
+    "  Inti showed no 8, by passing.",
+    "  +0.0 Nightfall [5] 4  2  1        dead end: you would be a 1 short",
+    "  +0.0 Orchid    [5] 6  5  7  8     dead end: Inti showed no 6",
+    "  You began Orchid with a 5, which tied with Nightfall.",
+    "  In the end, Orchid faded.",
+    "",
+    "Choices that matched or tied with Inti's: 2 of 3.",
+    "Turn 4 cost the most. To try it again, type retry 1 4.",
+    "",
+  ]
+}

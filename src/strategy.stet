@@ -286,7 +286,7 @@ spec fn splits_no_tie(plans: [Plan]) -> Bool {
   }
 }
 
-fn is_tie(a: F64, b: F64) -> Bool { a - b < tie_margin and b - a < tie_margin }
+pub fn is_tie(a: F64, b: F64) -> Bool { a - b < tie_margin and b - a < tie_margin }
 
 // Gives each plan the gain of an earlier one that it ties with, so gains can be compared exactly.
 fn with_ties_leveled(plans: [Plan]) -> List<Plan> {

@@ -162,3 +162,16 @@ pub fn Game.deal_next_round(edit self) {
 
   @round = Round.deal(Seat.all[@records.size], edit @rng)
 }
+
+// Returns a separate game to practice in, which stands just before your turn in an earlier round.
+// It's only for playing out that round, since its later deals wouldn't be the real ones.
+pub fn Game.rewound(self, round_number: Int, turn: Int) -> Game {
+  require 1 <= round_number <= @records.size
+  require 1 <= turn <= @records[round_number - 1].your_turns.size
+
+  Game {
+    rng: @rng,
+    round: @records[round_number - 1].your_turns[turn - 1],
+    records: copy @records[..round_number - 1],
+  }
+}

@@ -77,3 +77,30 @@ test "a seed fixes all four deals, whatever is played" {
 
   expect dealt == 3
 }
+
+// Makes the moves that you made on this board, from wherever the game stands.
+fn repeat_moves(edit game: Game, real: Board) {
+  while not game.board().is_over() {
+    if game.stage() == :computer_turn {
+      game.play_computer()
+    } else {
+      played_on = real.turns[game.board().turns.size].played_on
+      game.play_yours(played_on.map(phrase => Move.play(phrase.tune)) else Move.pass)
+    }
+  }
+}
+
+test "repeating your moves from any turn of any round ends it just as it really ended" {
+  set_time_limit(120s)
+  game = play_through(each(0..5), 1, _ => {})
+  for index, record in game.records {
+    for turn in 1..=record.board.turns.count(taken => taken.seat == :you) {
+      var practice = game.rewound(index + 1, turn)
+      expect practice.stage() == :your_turn and practice.round_number() == index + 1
+      expect practice.board().turns.count(taken => taken.seat == :you) == turn - 1
+      repeat_moves(edit practice, record.board)
+      expect practice.board() == record.board
+      expect practice.round.reveal_hands() == record.hands_left
+    }
+  }
+}

@@ -16,6 +16,8 @@ Type a tune's letter to play on it, or one of these:
   hint      weigh your plays as Inti would, from what you can see
   review    explain Inti's decisions in the last round (or name one: review 2)
   review me go over your own choices in the same way (or: review me 2)
+  retry     practice the last round again (or round 2 from turn 5: retry 2 5)
+  back      leave practice, and return to the game
   table     show the table again
   help      show these rules
   quit      leave the game

@@ -9,6 +9,7 @@ import ./strategy { decide }
 import ./tunes { Tune }
 
 const help: Str = embed "help.txt"
+const no_such_round: Text = "The rounds are 1 to {rounds_per_game}."
 
 // Whose play a review goes over.
 type Subject = inti | you
@@ -17,6 +18,8 @@ type Command =
   | proceed
   | move(Move)
   | review(Subject, round: Int?)
+  | retry(round: Int?, turn: Int)
+  | back
   | hint
   | table
   | help
@@ -32,6 +35,11 @@ fn parse(line: Str) -> Command {
     ["review", "me"] => :review(:you, none)
     ["review", "me", round] => :review(:you, round.to_int() else return :unknown)
     ["review", round] => :review(:inti, round.to_int() else return :unknown)
+    ["retry"] => :retry(none, 1)
+    ["retry", round] => :retry(round.to_int() else return :unknown, 1)
+    ["retry", round, turn] =>
+      :retry(round.to_int() else return :unknown, turn.to_int() else return :unknown)
+    ["back"] => :back
     ["hint"] => :hint
     ["table"] => :table
     ["help" | "h" | "?"] => :help
@@ -44,13 +52,25 @@ fn parse(line: Str) -> Command {
   }
 }
 
-pub type Session { game: Game, output: List<Text> = [], pub readonly has_ended: Bool = false }
+pub type Session {
+  game: Game,
+  practice: Game? = none,  // Once it's over it stays until the next deal, for a reply to tell of.
+  output: List<Text> = [],
+  pub readonly has_ended: Bool = false,
+}
+
+fn is_practicing(practice: Game?) -> Bool { practice is some(game) and not game.board().is_over() }
+
+// Returns the game that your moves, the hint and the prompt are for.
+fn in_play(game: Game, practice: Game?) -> read Game {
+  if practice is some(practiced) and is_practicing(practice) { practiced } else { game }
+}
 
 pub fn Session.new(seed: Int) -> Session {
   var game = Game.new(seed)
   run_computer_turns(edit game)
   title: List<Text> = ["Half a Scale Each (seed {seed})", ""]
-  Session { output: title + help_lines() + news(game) + [prompt(game)], game }
+  Session { output: title + help_lines() + news(game, none) + [prompt(game)], game }
 }
 
 // Returns the lines that haven't been printed yet.
@@ -58,21 +78,36 @@ pub fn Session.take_output(edit self) -> List<Text> { replace(edit @output, []) 
 
 // This acts first and speaks afterwards, so that a reply depends only on the game before and after.
 pub fn Session.respond(edit self, line: Str) {
-  claim @output == old @output + reply(@game, action_for(old @game, line))
-  claim @has_ended == (old @has_ended or action_for(old @game, line) is :leave)
+  claim @output == old @output + reply(@game, @practice, action_for(old @game, old @practice, line))
+  claim @has_ended == (old @has_ended or action_for(old @game, old @practice, line) is :leave)
 
-  action = action_for(@game, line)
+  action = action_for(@game, @practice, line)
   match action {
     :say(_) => {}
-    // allow(slow-guard): checking the stage again costs nothing beside a turn.
-    :play(move) => @game.play_yours(move) catch _ { panic("only a legal move becomes an action") }
-    // allow(slow-guard): or beside a deal.
-    :deal => @game.deal_next_round()
+    :play(move) => if edit @practice is some(practice) {
+      play(edit practice, move)
+    } else {
+      play(edit @game, move)
+    }
+    :deal => {
+      @practice = none
+
+      // allow(slow-guard): checking the stage again costs nothing beside a deal.
+      @game.deal_next_round()
+      run_computer_turns(edit @game)
+    }
+    :retry(round, turn) => @practice = @game.rewound(round, turn)
+    :back => @practice = none
     :leave => @has_ended = true
   }
 
-  run_computer_turns(edit @game)
-  @output.append(reply(@game, action))
+  @output.append(reply(@game, @practice, action))
+}
+
+fn play(edit game: Game, move: Move) {
+  // allow(slow-guard): checking the stage again costs nothing beside a turn.
+  game.play_yours(move) catch _ { panic("only a legal move becomes an action") }
+  run_computer_turns(edit game)
 }
 
 fn run_computer_turns(edit game: Game) {
@@ -80,23 +115,30 @@ fn run_computer_turns(edit game: Game) {
 }
 
 // What a line asks for, at this stage of the game.
-type Action = say(List<Text>) | play(Move) | deal | leave
+type Action = say(List<Text>) | play(Move) | deal | retry(round: Int, turn: Int) | back | leave
 
-fn action_for(game: Game, line: Str) -> Action {
-  claim if result is :play(move) { game.stage() == :your_turn and game.your_view().allows(move) }
-  claim if result is :deal { game.stage() == :between_rounds }
+fn action_for(game: Game, practice: Game?, line: Str) -> Action {
+  spec played = in_play(game, practice)
+  claim if result is :play(move) {
+    played.stage() == :your_turn and played.your_view().allows(move)
+  }
+
+  claim if result is :deal { played.stage() == :between_rounds }
 
   // A legal move that you type is never refused.
-  claim if parse(line) is :move(move) and game.stage() == :your_turn {
-    (result == :play(move)) == game.your_view().allows(move)
+  claim if parse(line) is :move(move) and played.stage() == :your_turn {
+    (result == :play(move)) == played.your_view().allows(move)
   }
 
   match parse(line) {
-    :proceed => next_action(game)
-    :move(move) => attempt(game, move)
+    :proceed => next_action(in_play(game, practice))
+    :move(move) => attempt(in_play(game, practice), move)
     :review(subject, round) => :say(review_lines(game.records, subject, round))
-    :hint => :say(hint_lines(game))
-    :table => :say(position_lines(game))
+    :retry(round, turn) => retry(game, round, turn)
+    :back => if is_practicing(practice) { :back } else { :say(["You aren't in practice."]) }
+    :hint => :say(hint_lines(in_play(game, practice)))
+    :table if is_practicing(practice) => :say(position_lines(game, practice))
+    :table => :say(game_lines(game))
     :help => :say(help_lines())
     :quit => :leave
     :unknown => :say(["Type a tune's letter, or help for the rules and commands."])
@@ -113,7 +155,7 @@ fn hint_lines(game: Game) -> List<Text> {
 // With no round named, this shows the latest one that is over.
 fn review_lines(records: [Record], subject: Subject, round: Int?) -> List<Text> {
   number = round else max(records.size, 1)
-  if not 1 <= number <= rounds_per_game { return ["The rounds are 1 to {rounds_per_game}."] }
+  if not 1 <= number <= rounds_per_game { return [no_such_round] }
   record = records.get(number - 1)
     else return ["The review shows Inti's cards, so it waits until round {number} is over."]
 
@@ -121,6 +163,20 @@ fn review_lines(records: [Record], subject: Subject, round: Int?) -> List<Text> 
     :inti => review.review_lines(number, record)
     :you => review.your_review_lines(number, record)
   }
+}
+
+// With no round named, this retries the latest.
+fn retry(game: Game, round: Int?, turn: Int) -> Action {
+  if not game.board().is_over() { return :say(["Finish this round first."]) }
+  number = round else game.records.size
+  if not 1 <= number <= rounds_per_game { return :say([no_such_round]) }
+  record = game.records.get(number - 1) else return :say(["Round {number} hasn't been played."])
+  turns = record.your_turns.size
+  if not 1 <= turn <= turns {
+    return :say(["Your turns in round {number} were 1 to {turns}."])
+  }
+
+  :retry(number, turn)
 }
 
 // An empty line does the next thing, if there's no choice to make.
@@ -143,16 +199,21 @@ fn attempt(game: Game, move: Move) -> Action {
   :say([display.refusal_message(refusal)])
 }
 
-// Tells what came of an action, from the game as it stands afterwards.
-fn reply(game: Game, action: Action) -> List<Text> {
+// Tells what came of an action, from the game and the practice as they stand afterwards.
+fn reply(game: Game, practice: Game?, action: Action) -> List<Text> {
   lines: List<Text> = match action {
     :say(said) => said
-    :play(_) => [""] + news(game)
-    :deal => ["", deal_line(game)] + news(game)
+    :play(_) => [""] + news(game, practice)
+    :deal => ["", deal_line(game)] + news(game, practice)
+    :retry(round, turn) => [
+      "",
+      "Back to your turn {turn} of round {round}. This is practice, and doesn't count.",
+    ] + position_lines(game, practice)
+    :back => position_lines(game, practice)
     :leave => return ["Thanks for playing."]
   }
 
-  lines + [prompt(game)]
+  lines + [prompt(in_play(game, practice))]
 }
 
 fn deal_line(game: Game) -> Text {
@@ -161,12 +222,33 @@ fn deal_line(game: Game) -> Text {
 }
 
 // Tells of your latest turn and those after it, or of all if you haven't had one.
-fn news(game: Game) -> List<Text> {
-  told = game.board().turns.find_last_where(turn => turn.seat == :you) else 0
-  display.untold_turn_lines(game.board(), told) + position_lines(game)
+fn news(game: Game, practice: Game?) -> List<Text> {
+  board = if practice is some(practiced) { practiced.board() } else { game.board() }
+  told = board.turns.find_last_where(turn => turn.seat == :you) else 0
+  display.untold_turn_lines(board, told) + position_lines(game, practice)
 }
 
-fn position_lines(game: Game) -> List<Text> {
+fn position_lines(game: Game, practice: Game?) -> List<Text> {
+  if practice is some(practiced) {
+    practice_lines(practiced, game.records)
+  } else {
+    game_lines(game)
+  }
+}
+
+fn practice_lines(practice: Game, records: [Record]) -> List<Text> {
+  number = practice.round_number()
+  points = display.scores(pair => practice.board().score(pair))
+  if practice.stage() == :your_turn {
+    heading: List<Text> = ["", "--- Practice of round {number}. Points: {points} ---"]
+    return heading + display.table_lines(practice.your_view())
+  }
+
+  real_points = display.scores(pair => records[number - 1].board.score(pair))
+  ["", "=== Practice is over: {points} ===", "The real round {number}: {real_points}."]
+}
+
+fn game_lines(game: Game) -> List<Text> {
   number = game.round_number()
   totals = display.scores(pair => game.total(pair))
   if game.stage() == :your_turn {
@@ -189,8 +271,8 @@ fn verdict(lead: Int) -> Text {
 fn prompt(game: Game) -> Text {
   match game.stage() {
     :your_turn => display.prompt(game.your_view())
-    :between_rounds => "Type review to see why Inti played so, or press Enter for the next round."
-    :finished => "Type review to see why Inti played so, or press Enter to leave."
+    :between_rounds => "Type review, review me or retry, or press Enter for the next round."
+    :finished => "Type review, review me or retry, or press Enter to leave."
     :computer_turn => panic("the computer has played before each prompt")
   }
 }

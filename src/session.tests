@@ -7,6 +7,9 @@ expect parse("q") == :quit
 expect parse("review two") == :unknown
 expect parse(" Review  ME 2") == :review(:you, 2)
 expect parse(each("review me two", "review me 1 2", "review me me", "review 1 me")) == :unknown
+expect parse("RETRY") == :retry(none, 1)
+expect parse("Retry 2 5") == :retry(2, 5)
+expect parse(each("retry x", "retry 1 x", "retry 1 2 3", "retry me", "back 1")) == :unknown
 expect parse(" \t") == :proceed
 
 expect verdict(0) == "The game is a draw."
@@ -118,6 +121,12 @@ test "any line gets an answer" (seed: Int, lines: List<Text>) {
   }
 }
 
+fn session_after(seed: Int, input: Str) -> Session {
+  var session = Session.new(seed)
+  for line in input.lines() { session.respond(line) }
+  session
+}
+
 // Types each line of `input` in a new game, and returns the reply to the last.
 fn last_reply(seed: Int, input: Str) -> List<Text> {
   var session = Session.new(seed), reply = List<Text>()
@@ -210,7 +219,8 @@ test "two deals that look alike to you get the same replies, until a move differ
     move = decide(view).move()
     refused =
       Tune.all.filter(tune => view.refusal(:play(tune)) is not none).map(tune => "{tune.name}")
-    for line in refused + ["hint", "table", "review", "review 1", "review me", "help", "what?"] {
+    for line in refused
+        + ["hint", "table", "review", "review 1", "review me", "retry", "help", "what?"] {
       expect reply_to(edit a, line) == reply_to(edit b, line)
     }
 
@@ -241,7 +251,7 @@ test "going out is told once, with its points, after the turns before it" {
     "",
     "=== Round 1 is over: you and Inti 18, Killa and Wayra 15 ===",
     "Score: you and Inti 18, Killa and Wayra 15.",
-    "Type review to see why Inti played so, or press Enter for the next round.",
+    "Type review, review me or retry, or press Enter for the next round.",
   ]
 }
 
@@ -501,4 +511,74 @@ test "review me names the turn that cost the most" {
     "Turn 4 cost the most. To try it again, type retry 1 4.",
     "",
   ]
+}
+
+const next_round_prompt = "Type review, review me or retry, or press Enter for the next round."
+
+test "practice starts at the turn that you name, and ends beside the real round's points" {
+  var session = session_after(0, "f\n\n\nr\n\n\n\n\no\n\n")
+  table = reply_to(edit session, "table")
+  expect reply_to(edit session, "retry 1 4") == [
+    "",
+    "Back to your turn 4 of round 1. This is practice, and doesn't count.",
+    "",
+    "--- Practice of round 1. Points: you and Inti 5, Killa and Wayra 4 ---",
+    "     Snowmelt  [8] 6  3  4  5     5 pts",
+    "     Bells      8 [7] 8           3 pts  ours, and it calls you",
+    "     Journey   [4] 1  2  3  6  5  6 pts",
+    "  l) Llama     [1] 2  1           3 pts",
+    "  r) River     [5] 8  7  6  3  4  6 pts",
+    "     Kantu      7  8 [5] 6        4 pts  theirs",
+    "",
+    "     You             odd   7 cards",
+    "     Killa  rival    odd   7 cards",
+    "     Inti   partner  even  7 cards",
+    "     Wayra  rival    even  7 cards",
+    "",
+    "Your hand: 1 1 1 3 3 5 5",
+    "Which tune: l or r?",
+  ]
+
+  expect reply_to(edit session, "hint").last_items(2)
+    == ["In your seat, Inti would play on Llama.", "Which tune: l or r?"]
+
+  for line in ["l", "", "", "", "", ""] { session.respond(line) }
+  expect reply_to(edit session, "") == [
+    "",
+    "You began Orchid with a 5.",
+    "You went out: 3 points to you and Inti!",
+    "",
+    "=== Practice is over: you and Inti 11, Killa and Wayra 20 ===",
+    "The real round 1: you and Inti 11, Killa and Wayra 14.",
+    next_round_prompt,
+  ]
+
+  expect reply_to(edit session, "table") == table
+  expect reply_to(edit session, "")[1] == "Round 2 is dealt, and Killa leads."
+}
+
+test "retry and back are refused during a real round" {
+  var session = session_after(5, "i")
+  expect reply_to(edit session, each("retry", "retry 9"))
+    == ["Finish this round first.", "Which tune: i or b?"]
+
+  expect reply_to(edit session, "back") == ["You aren't in practice.", "Which tune: i or b?"]
+}
+
+test "a refused retry changes nothing, in practice or out of it" {
+  var session = session_after(31, "n\n\n\n\n\n\n\n\n\n\n")
+  session.respond(each("table", "retry 1 4"))
+  (line, refusal) = each(
+    ("retry 0", "The rounds are 1 to 4."),
+    ("retry 5 1", "The rounds are 1 to 4."),
+    ("retry -9223372036854775808 0", "The rounds are 1 to 4."),
+    ("retry 2", "Round 2 hasn't been played."),
+    ("retry 4 0", "Round 4 hasn't been played."),
+    ("retry 1 0", "Your turns in round 1 were 1 to 10."),
+    ("retry 1 11", "Your turns in round 1 were 1 to 10."),
+  )
+
+  table = reply_to(edit session, "table")
+  expect reply_to(edit session, line) == [refusal, table[table.size - 1]]
+  expect reply_to(edit session, "table") == table
 }

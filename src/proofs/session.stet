@@ -13,41 +13,57 @@ pub fn opening_hides_other_hands(first_seed: Int, second_seed: Int) -> ProofOnly
   proof_only(not a.game.looks_like(b.game) or a.output[1..] == b.output[1..])
 }
 
+// The real games look alike, and so does any practice, which is told beside the real round's
+// record.
+spec fn look_alike(a: Session, b: Session) -> Bool {
+  a.game.looks_like(b.game) and match (a.practice, b.practice) {
+    (some(x), some(y)) => x.looks_like(y) and identical(a.game.records, b.game.records)
+    (none, none) => true
+    else => false
+  }
+}
+
+// These commands are meant to show other hands, but only from the records of rounds that are over.
+spec fn opens_records(command: Command) -> Bool { command is :review(_, _) | :retry(_, _) }
+
 // Other hands can change a reply only through the moves that are made from them, which everyone
 // sees. So if the games look alike before and after a line, it gets the same reply in both.
 pub fn reply_hides_other_hands(take a: Session, take b: Session, line: Str) -> ProofOnly<Bool>
     fails nothing {
-  proved require a.game.looks_like(b.game) and a.output == b.output and a.has_ended == b.has_ended
-
-  // A review is meant to show other hands, but only from the records of rounds that are over.
-  proved require if parse(line) is :review(_, _) { identical(a.game.records, b.game.records) }
+  proved require look_alike(a, b) and a.output == b.output and a.has_ended == b.has_ended
+  proved require if opens_records(parse(line)) { identical(a.game.records, b.game.records) }
   claim result
 
-  proof actions_agree(a.game, b.game, line)
-  spec action = action_for(a.game, line)
+  proof actions_agree(a, b, line)
+  spec action = action_for(a.game, a.practice, line)
   a.respond(line)
   b.respond(line)
-  proof replies_agree(a.game, b.game, action)
-  proof_only(not a.game.looks_like(b.game) or (a.output == b.output and a.has_ended == b.has_ended))
+  proof replies_agree(a, b, action)
+  proof_only(not look_alike(a, b) or (a.output == b.output and a.has_ended == b.has_ended))
 }
 
 proof fn positions_agree(a: Game, b: Game) {
   claim if a.looks_like(b) and prompt(a) returns x and prompt(b) returns y { x == y }
-  claim if a.looks_like(b) and position_lines(a) returns x and position_lines(b) returns y {
+  claim if a.looks_like(b) and game_lines(a) returns x and game_lines(b) returns y { x == y }
+}
+
+proof fn replies_agree(a: Session, b: Session, action: Action) {
+  claim if look_alike(a, b)
+      and reply(a.game, a.practice, action) returns x
+      and reply(b.game, b.practice, action) returns y {
     x == y
   }
+
+  positions_agree(a.game, b.game)
 }
 
-proof fn replies_agree(a: Game, b: Game, action: Action) {
-  claim if a.looks_like(b) and reply(a, action) returns x and reply(b, action) returns y { x == y }
+proof fn actions_agree(a: Session, b: Session, line: Str) {
+  require look_alike(a, b)
+  require if opens_records(parse(line)) { identical(a.game.records, b.game.records) }
+  claim if action_for(a.game, a.practice, line) returns x
+      and action_for(b.game, b.practice, line) returns y {
+    x == y
+  }
 
-  positions_agree(a, b)
-}
-
-proof fn actions_agree(a: Game, b: Game, line: Str) {
-  require a.looks_like(b)
-  require if parse(line) is :review(_, _) { identical(a.records, b.records) }
-  claim if action_for(a, line) returns x and action_for(b, line) returns y { x == y }
-
-  positions_agree(a, b)
+  positions_agree(a.game, b.game)
 }

@@ -19,6 +19,21 @@ for seed in 1 2 -9223372036854775808; do
   test "$(tail -n 1 game.txt)" = "Thanks for playing."
 done
 
+# Practice can be repeated without limit, and leaves the rest of the game as it would have been.
+first_round() { printf '%s\n' f '' '' r '' '' '' '' o ''; }
+practice() {
+  for _ in $(seq 2000); do printf '%s\n' 'review me' 'retry 1 4' l '' '' '' '' '' ''; done
+}
+
+{ first_round; cat replies.txt; } > plain.txt
+{ first_round; practice; cat replies.txt; } > practice.txt
+"$PROGRAM" --seed=0 < plain.txt > game.txt
+"$PROGRAM" --seed=0 < practice.txt > practiced.txt
+test "$(grep -c '^=== Practice is over: you and Inti 11, Killa and Wayra 20' practiced.txt)" = 2000
+sed -n '/^Round 2 is dealt/,$p' game.txt > rest.txt
+grep -q '^=== Round 4 is over' rest.txt
+sed -n '/^Round 2 is dealt/,$p' practiced.txt | cmp - rest.txt
+
 # A folder is input that can't be read.
 status=0
 "$PROGRAM" --seed=1 < . > game.txt 2> error.txt || status=$?

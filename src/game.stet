@@ -40,6 +40,11 @@ pub type Game {
 }
   // Nothing is added to the records, which the review shows, while a round is being played.
   claim every method { @round.board.is_over() or identical(@records, old @records) }
+  // A record, which a review or practice may show all of, is of a round that's over and never
+  // changes.
+  claim every record in @records { record.board.is_over() }
+  claim every method { (old @records).is_prefix_of(@records) }
+  claim not @round.board.is_over() or @your_turns.is_empty()
   // Only a move changes the totals.
   claim every method except [play_yours, play_computer, play] {
     every pair: Pair { @points(pair) == (old self).points(pair) }
@@ -48,7 +53,7 @@ pub type Game {
 pub type Stage = your_turn | computer_turn | between_rounds | finished
 
 pub fn Game.new(seed: Int) -> Game {
-  claim result.records.is_empty()
+  claim result.records.is_empty() and result.saved_turns().is_empty()
   claim every pair: Pair { result.points(pair) == 0 }
 
   var rng = random.new(seed)
@@ -95,6 +100,15 @@ spec fn is_counted_once(before: Game, after: Game, move: Move) -> Bool {
   }
 }
 
+// The round as it stood before each of your turns so far. They move to its record when it's over.
+spec fn Game.saved_turns(self) -> [Round] {
+  if @round.board.is_over() and @records.last() is some(record) {
+    record.your_turns
+  } else {
+    @your_turns
+  }
+}
+
 pub fn Game.total(self, pair: Pair) -> Int {
   claim result == @points(pair)
 
@@ -115,6 +129,7 @@ pub fn Game.play_yours(edit self, move: Move) {
   claim succeeds == (old @round).view().allows(move)
   claim if fails reason { (old @round).view().refusal(move) == reason }
   claim if succeeds { @round.board.last_move() == move }
+  claim if succeeds { @saved_turns() == (old self).saved_turns() + [old @round] }
   claim if succeeds { is_counted_once(old self, self, move) } else { identical(self, old self) }
 
   @play(move)
@@ -129,6 +144,7 @@ pub fn Game.play_computer(edit self) {
   }
 
   claim @round.board.last_move() == decide((old @round).view()).move()
+  claim @saved_turns() == (old self).saved_turns()
   claim is_counted_once(old self, self, decide((old @round).view()).move())
 
   decision = decide(@round.view())
@@ -138,6 +154,7 @@ pub fn Game.play_computer(edit self) {
 }
 
 fn Game.play(edit self, move: Move) {
+  claim if succeeds { identical(@round, round_after(old @round, move)) }
   claim if fails reason { (old @round).view().refusal(move) == reason }
   claim if succeeds { is_counted_once(old self, self, move) } else { identical(self, old self) }
 
@@ -159,6 +176,7 @@ fn Game.play(edit self, move: Move) {
 pub fn Game.deal_next_round(edit self) {
   require @stage() == :between_rounds
   claim @round.board.to_play == Seat.all[@records.size] and not @round.board.is_over()
+  claim @saved_turns().is_empty()
 
   @round = Round.deal(Seat.all[@records.size], edit @rng)
 }
@@ -168,6 +186,7 @@ pub fn Game.deal_next_round(edit self) {
 pub fn Game.rewound(self, round_number: Int, turn: Int) -> Game {
   require 1 <= round_number <= @records.size
   require 1 <= turn <= @records[round_number - 1].your_turns.size
+  claim identical(result.round, @records[round_number - 1].your_turns[turn - 1])
 
   Game {
     rng: @rng,

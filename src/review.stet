@@ -138,8 +138,28 @@ fn Choice.loss(self) -> F64 { @advised().gain - @played.gain }
 
 // Finds the earliest of the greatest losses, if there's any loss at all.
 fn find_costliest(losses: [F64]) -> Size? {
+  claim if every loss in losses { loss < F64.infinity() } {
+    (result is none) == every loss in losses { not loss > 0.0 }
+  }
+
+  claim if result is some(at) {
+    losses[at] > 0.0 and every loss in losses { not loss - losses[at] >= 1e-9 }
+  }
+
+  // Each earlier loss is smaller than some other by more than rounding could make it.
+  claim if result is some(at) {
+    every earlier in losses[..at] {
+      if earlier > 0.0 {
+        any loss in losses { loss - earlier >= 1e-9 }
+      }
+    }
+  }
+
   var greatest = 0.0
-  for loss in losses {
+  for done, loss in losses {
+    invariant greatest >= 0.0 and every seen in losses[..done] { not seen > greatest }
+    invariant greatest == 0.0 or any seen in losses { identical(seen, greatest) }
+
     if loss > greatest { greatest = loss }
   }
 

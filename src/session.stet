@@ -58,6 +58,8 @@ pub type Session {
   output: List<Text> = [],
   pub readonly has_ended: Bool = false,
 }
+  // There's no practice during a real round, so it never takes a move that was meant for one.
+  claim @practice is none or @game.board().is_over()
 
 fn is_practicing(practice: Game?) -> Bool { practice is some(game) and not game.board().is_over() }
 
@@ -81,6 +83,16 @@ pub fn Session.respond(edit self, line: Str) {
   claim @output == old @output + reply(@game, @practice, action_for(old @game, old @practice, line))
   claim @has_ended == (old @has_ended or action_for(old @game, old @practice, line) is :leave)
 
+  // Nothing that starts practice, or is typed in it, changes the real game. Only quit leaves it.
+  claim if is_practicing(old @practice) or parse(line) is :retry(_, _) | :back {
+    identical(@game, old @game) and @has_ended == (old @has_ended or parse(line) is :quit)
+  }
+
+  // At any other time, what a line does to the real game doesn't depend on any earlier practice.
+  claim if not is_practicing(old @practice) {
+    identical(@game, game_after(old @game, action_for(old @game, none, line)))
+  }
+
   action = action_for(@game, @practice, line)
   match action {
     :say(_) => {}
@@ -91,10 +103,7 @@ pub fn Session.respond(edit self, line: Str) {
     }
     :deal => {
       @practice = none
-
-      // allow(slow-guard): checking the stage again costs nothing beside a deal.
-      @game.deal_next_round()
-      run_computer_turns(edit @game)
+      deal(edit @game)
     }
     :retry(round, turn) => @practice = @game.rewound(round, turn)
     :back => @practice = none
@@ -107,6 +116,12 @@ pub fn Session.respond(edit self, line: Str) {
 fn play(edit game: Game, move: Move) {
   // allow(slow-guard): checking the stage again costs nothing beside a turn.
   game.play_yours(move) catch _ { panic("only a legal move becomes an action") }
+  run_computer_turns(edit game)
+}
+
+fn deal(edit game: Game) {
+  // allow(slow-guard): or beside a deal.
+  game.deal_next_round()
   run_computer_turns(edit game)
 }
 

@@ -67,3 +67,47 @@ proof fn actions_agree(a: Session, b: Session, line: Str) {
 
   positions_agree(a.game, b.game)
 }
+
+// Once practice has ended, a line does just what it would have done if there had been none.
+pub fn ended_practice_leaves_no_trace(
+  take a: Session,
+  take b: Session,
+  line: Str,
+) -> ProofOnly<Bool> fails nothing {
+  proved require identical(a.game, b.game) and a.output == b.output and a.has_ended == b.has_ended
+  proved require not is_practicing(a.practice) and b.practice is none
+  claim result
+
+  proof actions_ignore_ended_practice(a.game, a.practice, line)
+  spec action = action_for(a.game, none, line)
+  a.respond(line)
+  b.respond(line)
+  prove identical(a.game, b.game)
+  prove identical(a.practice, b.practice)
+    or (action is :say(_) | :leave and not is_practicing(a.practice) and b.practice is none)
+  proof replies_ignore_ended_practice(a.game, a.practice, action)
+  proof_only(identical(a.game, b.game) and a.output == b.output and a.has_ended == b.has_ended)
+}
+
+proof fn actions_ignore_ended_practice(game: Game, practice: Game?, line: Str) {
+  require not is_practicing(practice)
+  claim if action_for(game, practice, line) returns x and action_for(game, none, line) returns y {
+    x == y
+  }
+}
+
+proof fn replies_ignore_ended_practice(game: Game, practice: Game?, action: Action) {
+  claim if action is :say(_) | :leave
+      and not is_practicing(practice)
+      and reply(game, practice, action) returns x
+      and reply(game, none, action) returns y {
+    x == y
+  }
+}
+
+// Names what an action makes of the real game, since a claim can't make a call that edits one.
+fn game_after(take game: Game, action: Action) -> Game {
+  if action is :play(move) { play(edit game, move) }
+  if action is :deal { deal(edit game) }
+  game
+}

@@ -103,7 +103,11 @@ pub proof fn nobody_holds_a_gone_note(round: Round) {
   } by {
     // Either all six are played, or each player is of the other half or has shown the lack.
     cases times_sounded(round.board.phrases, note) == 6
+
+    // In the first case, no copy is left to hold.
     prove if times_sounded(round.board.phrases, note) == 6 { copies_held(round.hands, note) == 0 }
+
+    // In either, the other half never held one.
     prove every seat: Seat { seat.owns(note) or not round.hand_of(seat).has(note) }
   }
 }

@@ -35,7 +35,7 @@ pub type Game {
   rng: Rng,
   round: Round,
   decisions: List<Decision> = [],  // Inti's in this round, which are hidden until it's over
-  your_turns: List<Round> = [],    // this round before each of them, which is hidden too
+  your_turns: List<Round> = [],    // this round as it stood before each of your turns
   pub readonly records: List<Record> = [],
 }
   // Nothing is added to the records, which the review shows, while a round is being played.

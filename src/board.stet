@@ -12,8 +12,10 @@ pub const cards_per_hand = 10
 const face_up_per_half = 3
 pub const going_out_bonus = 3
 
+pub type Evidence = move(Move) | saying_so
+
 // A note that a player has shown they lack. Nobody draws cards, so it stays true all round.
-pub data Lack { seat: Seat, note: Note, shown_by: Move }
+pub data Lack { seat: Seat, note: Note, shown_by: Evidence }
 
 // What one move did. Each phrase is as it stood just before it was played on, dropped or faded.
 pub data Turn {
@@ -21,6 +23,7 @@ pub data Turn {
   played_on: Phrase?,  // This is none for a pass.
   stumbled_on: List<Phrase>,
   lacks: List<Note>,  // the notes that this move was the first to show missing
+  denied: Note?,      // the note that the player said no to, if that added anything
   faded: List<Phrase>,
   turned_up: List<Tune>,
 }
@@ -183,8 +186,9 @@ pub spec fn points_for_finishing(phrases: [Phrase], move: Move) -> Int {
   if phrase.sounded + 1 == phrase.tune.notes.size { phrase.tune.notes.size } else { 0 }
 }
 
-// Makes a move that the rules allow, which only a holder of the player's hand can check.
-pub fn Board.apply(edit self, move: Move, book: [Tune]) {
+// Makes a move that the rules allow, with any note that the player truly says no to. Only a holder
+// of the player's hand can check those.
+pub fn Board.apply(edit self, move: Move, book: [Tune], denied: Note? = none) {
   claim is_step(old @phrases, @phrases, old @to_play, move)
 
   // The turn passes on, and only a play takes a card off the player's count.
@@ -225,9 +229,10 @@ pub fn Board.apply(edit self, move: Move, book: [Tune]) {
     }
   }
 
-  // The board records exactly the lacks that the move shows, and forgets none.
+  // The board records exactly the lacks that the move shows or the player tells, and forgets none.
   claim every lack in @lacks {
     (old @lacks).has(lack)
+      or (lack.seat == old @to_play and lack.note == denied)
       or (lack.seat == old @to_play and any phrase in old @phrases {
         (old self).shows_lack(move, phrase) and phrase.next_note() == lack.note
       })
@@ -239,6 +244,10 @@ pub fn Board.apply(edit self, move: Move, book: [Tune]) {
     if (old self).shows_lack(move, phrase) { @has_shown_lack(old @to_play, phrase.next_note()) }
   }
 
+  claim if denied is some(note) and @cards_left(old @to_play) > 0 {
+    @has_shown_lack(old @to_play, note)
+  }
+
   // A pass that shows nothing new only drops the phrases that called the player.
   claim if move == :pass and @lacks.size == old @lacks.size and (old self).has_no_stuck_phrase() {
     is_idle_pass(old self, self)
@@ -248,6 +257,8 @@ pub fn Board.apply(edit self, move: Move, book: [Tune]) {
   played_on = @phrases.first_where(phrase => move == :play(phrase.tune))
   stumbled_on = @left_unanswered(move)
   lacks = @record_lacks(move)
+  is_last_card = played_on is not none and @cards_left(seat) == 1
+  newly_denied: Note? = if is_last_card { none } else { @record_denial(denied) }
   @phrases = @phrases.map(phrase => phrase.after(seat, move))
   prove if move == :pass {
     every note: Note {
@@ -257,7 +268,7 @@ pub fn Board.apply(edit self, move: Move, book: [Tune]) {
 
   faded = @fade_stuck_phrases()
   turned_up = @turn_up(book)
-  @turns.push(Turn { seat, played_on, stumbled_on, lacks, faded, turned_up })
+  @turns.push(Turn { seat, played_on, stumbled_on, lacks, denied: newly_denied, faded, turned_up })
   @to_play = seat.next()
 }
 
@@ -281,8 +292,16 @@ fn Board.record_lacks(edit self, move: Move) -> List<Note> {
       and @phrases.any(phrase => @shows_lack(move, phrase) and phrase.next_note() == note)
   })
 
-  @lacks.append(notes.map(note => Lack { seat, note, shown_by: move }))
+  @lacks.append(notes.map(note => Lack { seat, note, shown_by: :move(move) }))
   notes
+}
+
+// Returns the note, unless the player had already shown that they lack it.
+fn Board.record_denial(edit self, denied: Note?) -> Note? {
+  note = try denied
+  if @has_shown_lack(@to_play, note) { return none }
+  @lacks.push(Lack { seat: @to_play, note, shown_by: :saying_so })
+  note
 }
 
 fn Board.is_stuck(self, phrase: Phrase) -> Bool {

@@ -32,7 +32,7 @@ test "a pass shows nothing about a phrase that the other pair holds" {
 
 test "beginning a tune when called shows a lack of the called note, and is a stumble" {
   board = after([:play(:ember), :play(:dawn), :play(:puma)])
-  expect board.lacks == [Lack { seat: :inti, note: 2, shown_by: :play(:puma) }]
+  expect board.lacks == [Lack { seat: :inti, note: 2, shown_by: :move(:play(:puma)) }]
   expect board.turns[2].stumbled_on.map(phrase => phrase.tune) == [:ember]
 }
 
@@ -60,4 +60,31 @@ test "the round is over when the tunes run out" {
   board = after(List.filled(8, Move.pass))
   expect board.is_over() and board.gone_out() is none
   expect (board.score(:us), board.score(:them)) == (0, 0)
+}
+
+test "a denied note is a lack, listed after those that the move shows" {
+  var board = after([])
+  board.apply(:pass, book, denied: 7)
+  expect board.lacks.map(lack => lack.note) == [1, 3, 5, 7]
+  expect board.lacks[3] == Lack { seat: :you, note: 7, shown_by: :saying_so }
+  expect board.turns[0].lacks == [1, 3, 5] and board.turns[0].denied == 7
+}
+
+test "denying a note adds nothing if this move or an earlier one showed its lack" {
+  var board = after([])
+  board.apply(:pass, book, denied: 3)
+  expect board == after([:pass])
+
+  earlier: List<Move> = [:pass, :play(:ember), :play(:puma), :play(:ember)]
+  board = after(earlier)
+  board.apply(:play(:puma), book, denied: 3)
+  expect board == after(earlier + [Move.play(:puma)])
+}
+
+test "a denial fades and skips tunes in the same turn" {
+  // Killa shows no 1, so Dawn fades once you deny it too, and Llama is skipped.
+  var board = after([:play(:orchid), :pass, :play(:orchid), :play(:puma)])
+  board.apply(:play(:orchid), book, denied: 1)
+  expect board.turns[4].faded.map(phrase => phrase.tune) == [:dawn]
+  expect board.turns[4].turned_up == [:kantu]
 }

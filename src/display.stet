@@ -65,6 +65,7 @@ fn consequence_lines(turn: Turn) -> List<Text> {
     lines.push("  That shows {verb} no {note_series(turn.lacks, "or")}.")
   }
 
+  if turn.denied is some(note) { lines.push("  You said that you have no {note}.") }
   for phrase in turn.faded {
     lines.push("  {phrase.tune.title} faded, as nobody has {one(phrase.next_note())}.")
   }

@@ -67,3 +67,17 @@ test "turns are told the same together as one at a time" {
   one_at_a_time = List.filled_by(moves.size, last => turn_lines(after(moves[..last + 1])))
   expect untold_turn_lines(after(moves), told) == one_at_a_time[told..].flat_map(lines => lines)
 }
+
+test "a denial is told after what the move shows, and before what fades" {
+  var board = after([:play(:ember), :pass, :play(:alpaca), :play(:bells)])
+  board.apply(:pass, book, denied: 3)
+  expect turn_lines(board) == [
+    "You passed.",
+    "  That shows you have no 1 or 5.",
+    "  You said that you have no 3.",
+    "  Dawn faded, as nobody has a 1.",
+    "  Orchid faded, as nobody has a 5.",
+    "  Alpaca faded, as nobody has a 1.",
+    "  Turned up: Kantu and Moonrise.",
+  ]
+}

@@ -22,8 +22,9 @@ fn signed(points: F64) -> Text {
 
 fn lack_line(lack: Lack) -> Text {
   evidence = match lack.shown_by {
-    :pass => "passing"
-    :play(tune) => "beginning {tune.title} when called"
+    :move(:pass) => "passing"
+    :move(:play(tune)) => "beginning {tune.title} when called"
+    :saying_so => "saying so"
   }
 
   "{lack.seat.title} showed no {lack.note}, by {evidence}."

@@ -58,7 +58,7 @@ test "the review tells what your choice of tune showed, and what a play would dr
   called = inti_decides(book, [:play(:ember), :play(:dawn)], [4, 4, 4, 4, 6, 6, 6, 8, 8, 8])
   expect workings(called)[0] == "  You hinted at 1, by choice of tune."
   expect workings(called).last() == "         and drops Ember"
-  expect lack_line(Lack { seat: :you, note: 1, shown_by: :play(:orchid) })
+  expect lack_line(Lack { seat: :you, note: 1, shown_by: :move(:play(:orchid)) })
     == "You showed no 1, by beginning Orchid when called."
 }
 

@@ -109,5 +109,7 @@ pub fn refusal_message(refusal: Refusal) -> Text {
     :missing_note(tune, note) => "{tune.title} needs {one(note)}, and you have none."
     :must_answer(tune) => "You can't begin a tune while you can answer {tune.title}."
     :must_play(tune) => "You can't pass while you can play on {tune.title}."
+    :not_your_note => "Your notes are {note_series(Seat.you.half.notes, "and")}."
+    :still_held(note) => "You would still have {one(note)}."
   }
 }

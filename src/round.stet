@@ -131,12 +131,13 @@ pub proof fn other_hands_are_hidden(a: Round, b: Round) {
   claim identical(a.view(), b.view())
 }
 
-// Makes a move for the player whose turn it is, or fails with a Refusal.
-pub fn Round.play(edit self, move: Move) {
+// Makes a move for the player whose turn it is, with any note they say no to, or fails with a
+// Refusal.
+pub fn Round.play(edit self, move: Move, denied: Note? = none) {
   require not @board.is_over()
-  claim fails == ((old self).view().refusal(move) is not none)
+  claim fails == ((old self).view().turn_refusal(move, denied) is not none)
   claim if fails { identical(self, old self) }
-  claim if fails reason { (old self).view().refusal(move) == reason }
+  claim if fails reason { (old self).view().turn_refusal(move, denied) == reason }
   claim if succeeds {
     is_step(old @board.phrases, @board.phrases, old @board.to_play, move)
   }
@@ -187,12 +188,12 @@ pub fn Round.play(edit self, move: Move) {
     nobody_holds_a_gone_note(self)
   }
 
-  if @view().refusal(move) is some(refusal) { fail refusal }
+  if @view().turn_refusal(move, denied) is some(refusal) { fail refusal }
   if move is :play(tune) {
     phrase = @board.phrase_of(tune) else panic("a legal move names a face-up tune")
     edit hand = @hands[Int(@board.to_play)]
     _ = hand.remove(hand.find(phrase.next_note()) else panic("a legal move's note is in hand"))
   }
 
-  @board.apply(move, @book)
+  @board.apply(move, @book, denied)
 }

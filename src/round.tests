@@ -45,7 +45,15 @@ fn Model.refill(edit self) {
   }
 }
 
-fn Model.play(edit self, move: Move) {
+// Lists the notes that you could truly say no to, along with this legal move.
+fn Model.deniable(self, move: Move) -> List<Note> {
+  var next = self
+  next.play(move, none)
+  odd_notes: List<Note> = [1, 3, 5, 7]
+  odd_notes.filter(note => not next.hands[0].has(note))
+}
+
+fn Model.play(edit self, move: Move, denied: Note?) {
   pair = @player % 2
   is_beginning = @table.any(m => move == :play(m.tune) and m.at == 0)
   for index in 0..@table.size {
@@ -63,6 +71,7 @@ fn Model.play(edit self, move: Move) {
   }
 
   if @hands[@player].is_empty() { @scores[pair] += 3 }
+  if denied is some(note) and not @hands[@player].is_empty() { @lacks.add((@player, note)) }
   @refill()
   @player = (@player + 1) % 4
 }
@@ -91,7 +100,7 @@ fn expect_same(round: Round, model: Model) {
   }
 }
 
-test "a round of random moves agrees with a plain model, and ends" (seed: Int, leader: Seat) {
+fn expect_round_agrees_with_model(seed: Int, leader: Seat, you_say_no: Bool) {
   var rng = random.new(seed)
   var round = Round.deal(leader, edit rng)
   var model = Model {
@@ -109,11 +118,29 @@ test "a round of random moves agrees with a plain model, and ends" (seed: Int, l
     expect Set.of(every_move.filter(move => view.refusal(move) is none)) == Set.of(legal)
 
     move = legal[rng.below(legal.size)]
-    round.play(move)
-    model.play(move)
+    var denied: Note? = none
+    if you_say_no and model.player == 0 {
+      deniable = model.deniable(move)
+      for note in 1..=8 {
+        expect (view.turn_refusal(move, note) is none) == deniable.has(note)
+      }
+
+      if rng.below(3) > 0 { denied = rng.choice(deniable) }
+    }
+
+    round.play(move, denied)
+    model.play(move, denied)
     expect_same(round, model)
     expect round.board.turns.size < 100
   }
+}
+
+test "a round of random moves agrees with a plain model, and ends" (seed: Int, leader: Seat) {
+  expect_round_agrees_with_model(seed, leader, you_say_no: false)
+}
+
+test "a round in which you say no agrees with the model too" (seed: Int, leader: Seat) {
+  expect_round_agrees_with_model(seed, leader, you_say_no: true)
 }
 
 test "a deal gives ten cards each, from six of each note, and shuffles the whole book" (seed: Int) {

@@ -1,5 +1,5 @@
 // What one player can see, and the moves that it allows them.
-import ./board { Board, points_for_finishing }
+import ./board { Board, is_sounded, points_for_finishing }
 import ./phrase { Move, Phrase }
 import ./scale { Note, Pair, Seat }
 import ./tunes { Tune }
@@ -14,6 +14,8 @@ pub type Refusal =
   | missing_note(Tune, Note)
   | must_answer(Tune)  // This is the tune that the player could answer.
   | must_play(Tune)    // This is a tune that the player could play on.
+  | not_your_note      // The player said no to something outside their half.
+  | still_held(Note)   // The player said no to a note that the move would leave in their hand.
 
 pub fn View.seat(self) -> Seat { @board.to_play }
 
@@ -38,6 +40,14 @@ pub spec fn View.allows(self, move: Move) -> Bool {
       phrase.tune == tune and @has_card_for(phrase) and not (phrase.status == :open and can_answer)
     }
   }
+}
+
+// A player may say no to a note of their own half, if their move leaves them with none of it.
+pub spec fn View.allows_denial(self, move: Move, denied: Note?) -> Bool {
+  note = denied else return true
+  @board.to_play.half.notes.has(note)
+    and @hand.count(card => card == note)
+      == if is_sounded(@board, @board.to_play, move, note) { 1 } else { 0 }
 }
 
 // What a legal move adds to a pair's score. The player's own pair gets the points of a tune that it
@@ -67,6 +77,19 @@ pub fn View.refusal(self, move: Move) -> Refusal? {
   if not @hand.has(note) { return :missing_note(tune, note) }
   if phrase.status == :open and answer is some(call) { return :must_answer(call.tune) }
   none
+}
+
+// Returns the reason why the rules forbid a move, or else the note that's said no to along with it.
+pub fn View.turn_refusal(self, move: Move, denied: Note?) -> Refusal? {
+  claim (result is none) == (@allows(move) and @allows_denial(move, denied))
+  claim if denied is none or not @allows(move) { result == @refusal(move) }
+
+  if @refusal(move) is some(refusal) { return refusal }
+  note = try denied
+  if not @seat().owns(note) { return :not_your_note }
+  is_played = move is :play(tune) and @board.phrase_of(tune)?.next_note() == note
+  copies_left = @hand.count(card => card == note) - if is_played { 1 } else { 0 }
+  if copies_left > 0 { :still_held(note) } else { none }
 }
 
 // Lists the phrases that the player may play on. If there are none, they have to pass.

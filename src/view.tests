@@ -31,3 +31,16 @@ test "a player who can answer may take over a dropped phrase instead" {
   view = view_after([:play(:ember), :play(:orchid), :play(:puma)], [2, 6, 8])
   expect view.playable().map(phrase => phrase.tune) == [:ember, :orchid]
 }
+
+test "a player may say no only to a note of their half that the move leaves them without" {
+  view = view_after([], [1, 3, 3])
+  expect view.turn_refusal(:play(:dawn), each(1, 5, 7)) is none
+  expect view.turn_refusal(:play(:ember), 1) == Refusal.still_held(1)
+  expect view.turn_refusal(:play(:ember), 3) == Refusal.still_held(3)
+  expect view.turn_refusal(:play(:ember), 2) == Refusal.not_your_note
+  expect view_after([], [7]).turn_refusal(:pass, 7) == Refusal.still_held(7)
+}
+
+test "a move's own refusal comes before that of its denial" {
+  expect view_after([], [5]).turn_refusal(:pass, each(1..=8)) == Refusal.must_play(:orchid)
+}

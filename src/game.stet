@@ -123,16 +123,16 @@ pub fn Game.your_view(self) -> View {
   @round.view()
 }
 
-// Fails with a Refusal if the move isn't legal.
-pub fn Game.play_yours(edit self, move: Move) {
+// Fails with a Refusal if the move isn't legal, or you may not say no to that note.
+pub fn Game.play_yours(edit self, move: Move, denied: Note? = none) {
   require @stage() == :your_turn
-  claim succeeds == (old @round).view().allows(move)
-  claim if fails reason { (old @round).view().refusal(move) == reason }
+  claim succeeds == (old @round).view().allows_turn(move, denied)
+  claim if fails reason { (old @round).view().turn_refusal(move, denied) == reason }
   claim if succeeds { @round.board.last_move() == move }
   claim if succeeds { @saved_turns() == (old self).saved_turns() + [old @round] }
   claim if succeeds { is_counted_once(old self, self, move) } else { identical(self, old self) }
 
-  @play(move)
+  @play(move, denied)
 }
 
 pub fn Game.play_computer(edit self) {
@@ -150,18 +150,18 @@ pub fn Game.play_computer(edit self) {
   decision = decide(@round.view())
   move = decision.move()
   if @round.board.to_play == :inti { @decisions.push(decision) }
-  @play(move) catch _ { panic("the computer chooses only legal moves") }
+  @play(move, none) catch _ { panic("the computer chooses only legal moves") }
 }
 
-fn Game.play(edit self, move: Move) {
-  claim if succeeds { identical(@round, round_after(old @round, move)) }
-  claim if fails reason { (old @round).view().refusal(move) == reason }
+fn Game.play(edit self, move: Move, denied: Note?) {
+  claim if succeeds { identical(@round, round_after(old @round, move, denied)) }
+  claim if fails reason { (old @round).view().turn_refusal(move, denied) == reason }
   claim if succeeds { is_counted_once(old self, self, move) } else { identical(self, old self) }
 
   your_turn: Round? = if @round.board.to_play == :you { @round } else { none }
 
   // allow(slow-guard): checking that the round is still on costs nothing beside a turn.
-  @round.play(move)
+  @round.play(move, denied)
   if your_turn is some(before) { @your_turns.push(before) }
   if @round.board.is_over() {
     @records.push(Record {

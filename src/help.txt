@@ -8,6 +8,7 @@ the face-up tunes a note at a time. Your rivals Killa and Wayra want them too.
 - The pair that plays the last note scores the whole tune, a point per note.
 - You may not begin a tune if you can answer a call, or pass if you can play.
   So doing either shows everyone which notes you lack.
+- You may also tell everyone of a lack, by adding it to your move: i no 5
 - A tune fades, unscored, once it's plain that nobody has its next note.
 - The first to shed all ten cards ends the round, and their pair gets 3 points.
   There are six cards of each note, and four from each half aren't dealt.

@@ -5,6 +5,7 @@ import ./display
 import ./game { Game, Record, rounds_per_game }
 import ./phrase { Move }
 import ./review
+import ./scale { Note }
 import ./strategy { decide }
 import ./tunes { Tune }
 
@@ -16,7 +17,8 @@ type Subject = inti | you
 
 type Command =
   | proceed
-  | move(Move)
+  | move(Move, denied: Note?)
+  | off_scale(Move)  // You said no to a number that isn't a note.
   | review(Subject, round: Int?)
   | retry(round: Int?, turn: Int)
   | back
@@ -30,7 +32,6 @@ fn parse(line: Str) -> Command {
   words = line.lower_ascii()
   match words.words().list() {
     [] => :proceed
-    ["pass"] => :move(:pass)
     ["review"] => :review(:inti, none)
     ["review", "me"] => :review(:you, none)
     ["review", "me", round] => :review(:you, round.to_int() else return :unknown)
@@ -44,12 +45,26 @@ fn parse(line: Str) -> Command {
     ["table"] => :table
     ["help" | "h" | "?"] => :help
     ["quit" | "q"] => :quit
-    [word] => {
-      tune = Tune.all.first_where(tune => word == tune.letter() or word == tune.name)
-      if tune is some(named) { :move(:play(named)) } else { :unknown }
+    [word] => :move(parse_move(word) else return :unknown, none)
+    [word, "no", number] if is_whole_number(number) => {
+      move = parse_move(word) else return :unknown
+      if parse_note(number) is some(note) { :move(move, note) } else { :off_scale(move) }
     }
     else => :unknown
   }
+}
+
+fn parse_move(word: Str) -> Move? {
+  if word == "pass" { return :pass }
+  :play(try Tune.all.first_where(tune => word == tune.letter() or word == tune.name))
+}
+
+fn parse_note(word: Str) -> Note? { Note.of(try word.to_int()) }
+
+// It may be too large for an Int.
+fn is_whole_number(word: Str) -> Bool {
+  digits = word.strip_prefix("-") else word.trim_prefix("+")
+  not digits.is_empty() and digits.bytes.all(byte => byte.is_digit())
 }
 
 pub type Session {
@@ -96,10 +111,10 @@ pub fn Session.respond(edit self, line: Str) {
   action = action_for(@game, @practice, line)
   match action {
     :say(_) => {}
-    :play(move) => if edit @practice is some(practice) {
-      play(edit practice, move)
+    :play(move, denied) => if edit @practice is some(practice) {
+      play(edit practice, move, denied)
     } else {
-      play(edit @game, move)
+      play(edit @game, move, denied)
     }
     :deal => {
       @practice = none
@@ -113,9 +128,9 @@ pub fn Session.respond(edit self, line: Str) {
   @output.append(reply(@game, @practice, action))
 }
 
-fn play(edit game: Game, move: Move) {
+fn play(edit game: Game, move: Move, denied: Note?) {
   // allow(slow-guard): checking the stage again costs nothing beside a turn.
-  game.play_yours(move) catch _ { panic("only a legal move becomes an action") }
+  game.play_yours(move, denied) catch _ { panic("only a legal move becomes an action") }
   run_computer_turns(edit game)
 }
 
@@ -130,24 +145,31 @@ fn run_computer_turns(edit game: Game) {
 }
 
 // What a line asks for, at this stage of the game.
-type Action = say(List<Text>) | play(Move) | deal | retry(round: Int, turn: Int) | back | leave
+type Action =
+  | say(List<Text>)
+  | play(Move, denied: Note?)
+  | deal
+  | retry(round: Int, turn: Int)
+  | back
+  | leave
 
 fn action_for(game: Game, practice: Game?, line: Str) -> Action {
   spec played = in_play(game, practice)
-  claim if result is :play(move) {
-    played.stage() == :your_turn and played.your_view().allows(move)
+  claim if result is :play(move, denied) {
+    played.stage() == :your_turn and played.your_view().allows_turn(move, denied)
   }
 
   claim if result is :deal { played.stage() == :between_rounds }
 
   // A legal move that you type is never refused.
-  claim if parse(line) is :move(move) and played.stage() == :your_turn {
-    (result == :play(move)) == played.your_view().allows(move)
+  claim if parse(line) is :move(move, denied) and played.stage() == :your_turn {
+    (result == :play(move, denied)) == played.your_view().allows_turn(move, denied)
   }
 
   match parse(line) {
     :proceed => next_action(in_play(game, practice))
-    :move(move) => attempt(in_play(game, practice), move)
+    :move(move, denied) => attempt(in_play(game, practice), move, denied)
+    :off_scale(move) => :say(off_scale_lines(in_play(game, practice), move))
     :review(subject, round) => :say(review_lines(game.records, subject, round))
     :retry(round, turn) => retry(game, round, turn)
     :back => if is_practicing(practice) { :back } else { :say(["You aren't in practice."]) }
@@ -198,8 +220,8 @@ fn retry(game: Game, round: Int?, turn: Int) -> Action {
 fn next_action(game: Game) -> Action {
   match game.stage() {
     :your_turn => match game.your_view().playable() {
-      [] => :play(:pass)
-      [only] => :play(:play(only.tune))
+      [] => :play(:pass, none)
+      [only] => :play(:play(only.tune), none)
       else => :say([])
     }
     :between_rounds => :deal
@@ -208,17 +230,23 @@ fn next_action(game: Game) -> Action {
   }
 }
 
-fn attempt(game: Game, move: Move) -> Action {
+fn attempt(game: Game, move: Move, denied: Note?) -> Action {
   if game.stage() != :your_turn { return :say(["The round is over."]) }
-  refusal = game.your_view().refusal(move) else return :play(move)
+  refusal = game.your_view().turn_refusal(move, denied) else return :play(move, denied)
   :say([display.refusal_message(refusal)])
+}
+
+// The move's own refusal comes first.
+fn off_scale_lines(game: Game, move: Move) -> List<Text> {
+  if attempt(game, move, none) is :say(refusal) { return refusal }
+  [display.refusal_message(:not_your_note)]
 }
 
 // Tells what came of an action, from the game and the practice as they stand afterwards.
 fn reply(game: Game, practice: Game?, action: Action) -> List<Text> {
   lines: List<Text> = match action {
     :say(said) => said
-    :play(_) => [""] + news(game, practice)
+    :play(_, _) => [""] + news(game, practice)
     :deal => ["", deal_line(game)] + news(game, practice)
     :retry(round, turn) => [
       "",

@@ -43,11 +43,15 @@ pub spec fn View.allows(self, move: Move) -> Bool {
 }
 
 // A player may say no to a note of their own half, if their move leaves them with none of it.
-pub spec fn View.allows_denial(self, move: Move, denied: Note?) -> Bool {
+spec fn View.allows_denial(self, move: Move, denied: Note?) -> Bool {
   note = denied else return true
   @board.to_play.half.notes.has(note)
     and @hand.count(card => card == note)
       == if is_sounded(@board, @board.to_play, move, note) { 1 } else { 0 }
+}
+
+pub spec fn View.allows_turn(self, move: Move, denied: Note?) -> Bool {
+  @allows(move) and @allows_denial(move, denied)
 }
 
 // What a legal move adds to a pair's score. The player's own pair gets the points of a tune that it
@@ -81,7 +85,7 @@ pub fn View.refusal(self, move: Move) -> Refusal? {
 
 // Returns the reason why the rules forbid a move, or else the note that's said no to along with it.
 pub fn View.turn_refusal(self, move: Move, denied: Note?) -> Refusal? {
-  claim (result is none) == (@allows(move) and @allows_denial(move, denied))
+  claim (result is none) == @allows_turn(move, denied)
   claim if denied is none or not @allows(move) { result == @refusal(move) }
 
   if @refusal(move) is some(refusal) { return refusal }

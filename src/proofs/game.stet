@@ -16,14 +16,18 @@ pub fn computer_ignores_other_hands(take a: Game, take b: Game) -> ProofOnly<Boo
 
 // If the round stands the same in two games, the same move of yours leaves it the same in both, and
 // so does a computer's turn. So practice goes as the real round did, while you repeat your moves.
-pub fn same_move_has_same_outcome(take a: Game, take b: Game, yours: Move) -> ProofOnly<Bool>
-    fails nothing {
+pub fn same_move_has_same_outcome(
+  take a: Game,
+  take b: Game,
+  yours: Move,
+  denied: Note?,
+) -> ProofOnly<Bool> fails nothing {
   proved require identical(a.round, b.round) and not a.round.board.is_over()
   claim result
 
   if a.stage() == :your_turn {
-    a.play_yours(yours) catch _ {}
-    b.play_yours(yours) catch _ {}
+    a.play_yours(yours, denied) catch _ {}
+    b.play_yours(yours, denied) catch _ {}
   } else {
     a.play_computer()
     b.play_computer()
@@ -33,7 +37,7 @@ pub fn same_move_has_same_outcome(take a: Game, take b: Game, yours: Move) -> Pr
 }
 
 // Names what a legal move makes of a round, since a claim can't make a call that edits one.
-fn round_after(take round: Round, move: Move) -> Round {
-  round.play(move) catch _ {}
+fn round_after(take round: Round, move: Move, denied: Note?) -> Round {
+  round.play(move, denied) catch _ {}
   round
 }

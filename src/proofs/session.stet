@@ -107,7 +107,7 @@ proof fn replies_ignore_ended_practice(game: Game, practice: Game?, action: Acti
 
 // Names what an action makes of the real game, since a claim can't make a call that edits one.
 fn game_after(take game: Game, action: Action) -> Game {
-  if action is :play(move) { play(edit game, move) }
+  if action is :play(move, denied) { play(edit game, move, denied) }
   if action is :deal { deal(edit game) }
   game
 }

@@ -1,4 +1,5 @@
 import random
+import ./scale { Seat }
 
 expect parse("  Ember ") == :move(:play(:ember), none)
 expect parse("E") == :move(:play(:ember), none)
@@ -97,11 +98,11 @@ test "a hint names a legal play, and doesn't make it" {
   expect reply_to(edit session, "hint")[0] == "The round is over."
 }
 
-fn expect_round_fits_80_columns(seed: Int) {
+fn expect_round_fits_80_columns(seed: Int, you_say_no: Bool = false) {
   var session = Session.new(seed), rng = random.stream(seed, 1)
   while session.game.stage() == :your_turn {
     session.respond("hint")
-    session.respond(rng.choice(session.game.your_view().playable())?.tune.name else "pass")
+    session.respond(random_line(session.game, you_say_no, edit rng))
   }
 
   session.respond("review")
@@ -111,6 +112,10 @@ fn expect_round_fits_80_columns(seed: Int) {
 
 test "any round can be played, advised on and reviewed, within 80 columns" (seed: Int) {
   expect_round_fits_80_columns(seed)
+}
+
+test "so can any round in which you say no whenever you may" (seed: Int) {
+  expect_round_fits_80_columns(seed, you_say_no: true)
 }
 
 test "a round that once overflowed 80 columns" { expect_round_fits_80_columns(21) }
@@ -688,13 +693,23 @@ fn random_move(game: Game, edit rng: random.Rng) -> Str {
   rng.choice(game.your_view().playable())?.tune.name else "pass"
 }
 
+// Returns a legal move, with a true no if one is wanted and there is one.
+fn random_line(game: Game, you_say_no: Bool, edit rng: random.Rng) -> Text {
+  word = random_move(game, edit rng)
+  if not you_say_no { return word }
+  move = parse_move(word) else panic("a random move can be typed")
+  deniable = Seat.you.half.notes.filter(note => game.your_view().turn_refusal(move, note) is none)
+  "{word} no {rng.choice(deniable) else return word}"
+}
+
 // Retries a few rounds with random moves. Each is finished, or left for the next, or left by back.
 fn practice_at_random(edit session: Session, edit rng: random.Rng) {
   for _ in 0..3 {
     session.respond("retry {rng.below(session.game.records.size) + 1} {rng.below(12)}")
     for _ in 0..rng.below(14) {
       if not is_practicing(session.practice) { break }
-      session.respond(random_move(in_play(session.game, session.practice), edit rng))
+      you_say_no = rng.below(2) == 0
+      session.respond(random_line(in_play(session.game, session.practice), you_say_no, edit rng))
     }
   }
 
@@ -738,9 +753,11 @@ test "your real moves get the real replies and hints in practice, from any turn"
     session.respond("")
   }
 
-  var exchanges = List<(Str, List<Text>)>()
+  you_say_no = each(false, true)
+  var exchanges = List<(Text, List<Text>)>()
   while session.game.stage() == :your_turn {
-    for line in ["hint", random_move(session.game, edit rng)] {
+    lines: List<Text> = ["hint", random_line(session.game, you_say_no, edit rng)]
+    for line in lines {
       exchanges.push((line, without_scores(reply_to(edit session, line))))
     }
   }

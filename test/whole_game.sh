@@ -34,6 +34,17 @@ sed -n '/^Round 2 is dealt/,$p' game.txt > rest.txt
 grep -q '^=== Round 4 is over' rest.txt
 sed -n '/^Round 2 is dealt/,$p' practiced.txt | cmp - rest.txt
 
+# A no is refused for a number of any length, or a note that's still held, and costs no turn.
+{
+  printf 'n no '
+  head -c 1000000 /dev/zero | tr '\0' 7
+  printf '\nn no 5\nn no 7\n'
+} | "$PROGRAM" --seed=31 > game.txt
+grep -qx 'Your notes are 1, 3, 5 and 7\.' game.txt
+grep -qx 'You would still have a 5\.' game.txt
+grep -qx '  You said that you have no 7\.' game.txt
+grep -qx 'Your hand: 1 1 1 1 3 3 5 5 5' game.txt
+
 # A folder is input that can't be read.
 status=0
 "$PROGRAM" --seed=1 < . > game.txt 2> error.txt || status=$?

@@ -230,9 +230,11 @@ pub fn Board.apply(edit self, move: Move, book: [Tune], denied: Note? = none) {
   }
 
   // The board records exactly the lacks that the move shows or the player tells, and forgets none.
+  spec goes_out = (old self).cards_left(old @to_play) == 1
+    and any phrase in old @phrases { move == :play(phrase.tune) }
   claim every lack in @lacks {
     (old @lacks).has(lack)
-      or (lack.seat == old @to_play and lack.note == denied)
+      or (lack.seat == old @to_play and lack.note == denied and not goes_out)
       or (lack.seat == old @to_play and any phrase in old @phrases {
         (old self).shows_lack(move, phrase) and phrase.next_note() == lack.note
       })
@@ -244,9 +246,7 @@ pub fn Board.apply(edit self, move: Move, book: [Tune], denied: Note? = none) {
     if (old self).shows_lack(move, phrase) { @has_shown_lack(old @to_play, phrase.next_note()) }
   }
 
-  claim if denied is some(note) and @cards_left(old @to_play) > 0 {
-    @has_shown_lack(old @to_play, note)
-  }
+  claim if denied is some(note) and not goes_out { @has_shown_lack(old @to_play, note) }
 
   // A pass that shows nothing new only drops the phrases that called the player.
   claim if move == :pass and @lacks.size == old @lacks.size and (old self).has_no_stuck_phrase() {

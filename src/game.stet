@@ -129,6 +129,10 @@ pub fn Game.play_yours(edit self, move: Move, denied: Note? = none) {
   claim succeeds == (old @round).view().allows_turn(move, denied)
   claim if fails reason { (old @round).view().turn_refusal(move, denied) == reason }
   claim if succeeds { @round.board.last_move() == move }
+  claim if succeeds and denied is some(note) and not @hand_of(:you).is_empty() {
+    @round.board.has_shown_lack(:you, note)
+  }
+
   claim if succeeds { @saved_turns() == (old self).saved_turns() + [old @round] }
   claim if succeeds { is_counted_once(old self, self, move) } else { identical(self, old self) }
 
@@ -142,6 +146,9 @@ pub fn Game.play_computer(edit self) {
   claim before decide(view) {
     view.seat() != :you and (old @round).is_seen_by(view.seat(), view)
   }
+
+  // Only you ever say no.
+  claim before Round.play(_, _, denied) { denied is none }
 
   claim @round.board.last_move() == decide((old @round).view()).move()
   claim @saved_turns() == (old self).saved_turns()

@@ -152,6 +152,11 @@ pub fn Round.play(edit self, move: Move, denied: Note? = none) {
     }
   }
 
+  // A note that the player says no to counts as shown at once, unless they have gone out.
+  claim if succeeds and denied is some(note) and not @hand_of(old @board.to_play).is_empty() {
+    @board.has_shown_lack(old @board.to_play, note)
+  }
+
   // A phrase's next note is the one card that leaves any hand.
   claim if succeeds {
     every seat: Seat {
@@ -195,5 +200,7 @@ pub fn Round.play(edit self, move: Move, denied: Note? = none) {
     _ = hand.remove(hand.find(phrase.next_note()) else panic("a legal move's note is in hand"))
   }
 
+  prove if denied is some(note) { @hands[Int(@board.to_play)].count(card => card == note) == 0 }
+  prove if denied is some(note) { not @hands[Int(@board.to_play)].has(note) }
   @board.apply(move, @book, denied)
 }

@@ -1,5 +1,27 @@
-// Proofs about several turns of a round. The game never calls these.
+// Proofs about several moves in a round. The game never calls these.
 part of round
+
+// Saying no never costs a card, a turn or a point. Either it's refused, and the round stands as it
+// was, or it leaves the cards, the turn and the score just as the move alone would.
+pub fn saying_no_costs_nothing(round: Round, move: Move, denied: Note) -> ProofOnly<Bool>
+    fails nothing {
+  proved require not round.board.is_over()
+  claim result
+
+  var said = round, silent = round
+  said.play(move, denied) catch _ { return proof_only(identical(said, round)) }
+  silent.play(move) catch _ { return proof_only(false) }
+  proof_only(
+    said.board.to_play == silent.board.to_play
+      and (every pair: Pair { said.board.points(pair) == silent.board.points(pair) })
+      and every seat: Seat {
+        every note: Note {
+          said.hand_of(seat).count(card => card == note)
+            == silent.hand_of(seat).count(card => card == note)
+        }
+      }
+  )
+}
 
 // Follows a stumble through to the rival's turn, whatever is played in between. A rival who holds
 // the phrase's next note may always play it, even if they're called elsewhere.

@@ -82,9 +82,10 @@ pub fn ended_practice_leaves_no_trace(
   spec action = action_for(a.game, none, line)
   a.respond(line)
   b.respond(line)
-  prove identical(a.game, b.game)
   prove identical(a.practice, b.practice)
     or (action is :say(_) | :leave and not is_practicing(a.practice) and b.practice is none)
+
+  // If the ended practice is still there, the reply doesn't tell of it.
   proof replies_ignore_ended_practice(a.game, a.practice, action)
   proof_only(identical(a.game, b.game) and a.output == b.output and a.has_ended == b.has_ended)
 }

@@ -23,10 +23,15 @@ pub fn saying_no_costs_nothing(round: Round, move: Move, denied: Note) -> ProofO
   )
 }
 
-// Follows a stumble through to the rival's turn, whatever is played in between. A rival who holds
-// the phrase's next note may always play it, even if they're called elsewhere.
+// Follows a stumble through to the rival's turn, whatever is played or denied in between. A rival
+// who holds the phrase's next note may always play it, even if they're called elsewhere.
 // It returns true early if the moves are illegal, or the round ends first.
-pub fn rival_may_take_over(take round: Round, at: Size, moves: [Move; 3]) -> Bool fails nothing {
+pub fn rival_may_take_over(
+  take round: Round,
+  at: Size,
+  moves: [Move; 3],
+  denied: [Note?; 3],
+) -> Bool fails nothing {
   claim result
 
   phrase = round.board.phrases.get(at) else return true
@@ -38,11 +43,11 @@ pub fn rival_may_take_over(take round: Round, at: Size, moves: [Move; 3]) -> Boo
     return true
   }
 
-  round.play(moves[0]) catch _ { return true }
+  round.play(moves[0], denied[0]) catch _ { return true }
   prove awaits(round, at, phrase, rival)
   if round.board.to_play != rival {
-    play_other_half(edit round, moves[1], at, phrase, rival) catch _ { return true }
-    play_other_half(edit round, moves[2], at, phrase, rival) catch _ { return true }
+    play_other_half(edit round, moves[1], denied[1], at, phrase, rival) catch _ { return true }
+    play_other_half(edit round, moves[2], denied[2], at, phrase, rival) catch _ { return true }
   }
 
   round.board.to_play == rival and round.view().refusal(:play(phrase.tune)) is none
@@ -60,7 +65,14 @@ spec fn awaits(round: Round, at: Int, phrase: Phrase, rival: Seat) -> Bool {
 type RoundIsOver {}
 
 // A player of the other half can't play the phrase, or take the card for it.
-fn play_other_half(edit round: Round, move: Move, at: Size, phrase: Phrase, rival: Seat) {
+fn play_other_half(
+  edit round: Round,
+  move: Move,
+  denied: Note?,
+  at: Size,
+  phrase: Phrase,
+  rival: Seat,
+) {
   proved require awaits(round, at, phrase, rival) and round.board.to_play.half != rival.half
   claim if succeeds {
     awaits(round, at, phrase, rival) and round.board.to_play == (old round.board.to_play).next()
@@ -70,7 +82,7 @@ fn play_other_half(edit round: Round, move: Move, at: Size, phrase: Phrase, riva
   spec before = round
   spec note = phrase.tune.notes[phrase.sounded]
   prove not before.view().has_card_for(before.board.phrases[at])
-  round.play(move)
+  round.play(move, denied)
   prove round.hands[Int(rival)].count(card => card == note)
     == before.hands[Int(rival)].count(card => card == note)
   prove round.hand_of(rival).has(note)

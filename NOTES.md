@@ -1,10 +1,10 @@
 # Notes
 
 ## Open questions about the spec
-- What should happen if I say no to a note that I would still hold after the move? The ticket doesn't
-  say, but counting it as shown would break rule 6. So the whole line is refused, with "You would
-  still have a 5.", and I choose again. The move could instead be made without the `no`, but then a
-  slip of the finger couldn't be put right. Bluffing would need rule 6 to change.
+- What should happen if I say no to a note that I would still hold after the move? The ticket
+  doesn't say, but counting it as shown would break rule 6. So the whole line is refused, with "You
+  would still have a 5.", and I choose again. The move could instead be made without the `no`, but
+  then a slip of the finger couldn't be put right. Bluffing would need rule 6 to change.
 
 ## Rules that must always hold
 1. I only ever hold notes from my own half of the scale.
@@ -38,11 +38,11 @@
 - A tune may be typed by its whole name, and `pass` may be typed. Case doesn't matter.
 - A note that I say no to, as in `i no 5`, counts from that move on as one that I've shown I lack:
   in the table, for all three computer players, in the hint, and for tunes that fade or are skipped.
-  It adds nothing with my last card, or if I had shown that lack, earlier or by the same move. A note
-  whose six cards have all been played isn't thereby shown, so I may still say no to it.
-- "You said that you have no 5." comes after "That shows" and before any fade. Inti's review has "You
-  showed no 5, by saying so." after any lack that the move itself showed. The hint and `review me`
-  rate the play alone.
+  It adds nothing with my last card, or if I had shown that lack, earlier or by the same move. A
+  note whose six cards have all been played isn't thereby shown, so I may still say no to it.
+- "You said that you have no 5." comes after "That shows" and before any fade. Inti's review has
+  "You showed no 5, by saying so." after any lack that the move itself showed. The hint and `review
+  me` rate the play alone.
 - A line with a `no` is refused as its move would be, then for a whole number of any size other than
   1, 3, 5 or 7, even with my last card, then for a note that I would still hold. Any other form of
   `no` is an unknown command.

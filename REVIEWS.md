@@ -56,3 +56,55 @@ In a scratch copy, I made the session drop the `no` from every pass, and from ev
 practice, and made the review call Inti's only play "worth the most". The claims on
 `Session.respond` and `reason`, and the proofs about replies and ended practice, still passed. The
 program has none of those slips, but README.md now says that those parts are only tested.
+
+## 2027-01-09, a second review of the same program
+
+I found no new bug. There are three more questions about how Inti and the hint choose. The bug and
+the two questions above are still open.
+
+### What I tried
+- What the first review left out: the ratings, all three computer players' choices, and the exact
+  text of each reply. A throwaway model predicted every line of 10,000 whole games, in exact
+  fractions. That covers 1.1 million computer turns, the order of tied plays, Inti's reasons, the
+  turn that cost the most, the table and the prompts. The model takes its rating formula from the
+  code, so it checks the arithmetic and the ties, and not the wisdom of the formula.
+- Half of those games followed the hint. The rest played the best, the worst or a random move, and
+  mixed in `no`, illegal moves, unknown commands and every command but `quit`, at every stage. That
+  included 10,000 refused moves, and `retry`, `back` and both reviews in the middle of practice.
+- The only difference was harmless: a chance of exactly 57.5% is printed as 57%, though 62.5% is
+  printed as 63%. A rating of +10.0 or more also pushes its row one column to the right.
+- A real terminal (Ctrl-D, Ctrl-C, stop and resume, an arrow key, a byte that isn't UTF-8), input
+  that's closed or a folder, a full disk for output, and negative and 64-bit seeds.
+
+### For the owner to decide
+NOTES.md allows all three, but each can cost you a tune. The counts are of choices by Inti or the
+hint, in 20,000 rounds that followed the hint. Type each input a word to a line.
+
+1. **Should a call count as dropped when counting the cards shows that the partner can't answer?**
+   Today only a shown lack does. With `--seed 3759` and `r r r i pass u j pass x f i review`, at
+   Inti's turn 10, Killa's one card has to be a 7, and Inti knows that you can't have one. It still
+   plays Fiesta's 8, which leaves only that 7 to play. You stumble, and Killa scores 5 points.
+   Rated as dropped, Fiesta would be -1.7, and Inti would play Xauxa. It would change 9 choices.
+
+       +0.4 Fiesta     3  4  7 [8] 7     dead end: you can't have all it needs
+       +0.0 Xauxa      6  5 [2] 1  2     dead end: Inti would be a 2 short
+              and drops Fiesta
+       Inti answered Fiesta with an 8, as it was worth the most.
+
+2. **Should it count as dropped when the player calls themselves for a note that they lack?** That
+   stumble is just as sure, but the tune is rated as held. With `--seed 4165` and
+   `o o o c r pass pass e w i e review`, at turn 5, Inti has no 2. It takes over Nightfall,
+   `5 [4] 2 1`, at +0.5, over Condor at +0.0, which your pair had a 90% chance of. It stumbles, and
+   the rivals score Nightfall. Rated as dropped, that play would be -0.9. It would change 540
+   choices, though in the model it gained no points that 20,000 rounds could measure.
+
+3. **Should a play that calls for a shown lack come last, even when the other is a dead end too,
+   and far worse?** With `--seed 1704` and `d d pass w w l l m v x review`, at turn 4, both of
+   Inti's plays need the 7 that you lack. Bells needs it next, so Inti begins Moonrise. That spends
+   its only 4, which your Weaver needs, and the rivals go on to score Weaver. In 289 choices the
+   rule gave up more than a point of rating. In the model, choosing by rating alone gained your pair
+   about 0.05 points a round, but it would have Inti call for notes that you've shown you lack.
+
+       -6.0 Moonrise  [4] 5  7  8        dead end: you showed no 7
+       -1.9 Bells     [8] 7  8           dead end: you showed no 7
+       Inti began Moonrise with a 4, as Bells calls for a note you lack.

@@ -232,6 +232,10 @@ spec fn respects_going_out(view: View, plan: Plan) -> Bool {
   }
 }
 
+spec fn are_all_dead_ends(plans: [Plan]) -> Bool {
+  every plan in plans { plan.outlook.chance() == 0.0 }
+}
+
 // The points that one more note would score on this phrase.
 spec fn points_at_stake(phrase: Phrase) -> Int {
   if phrase.sounded + 1 == phrase.tune.notes.size { phrase.tune.notes.size } else { 0 }
@@ -359,6 +363,11 @@ pub fn decide(view: View) -> Decision uses nothing {
     every plan in result.plans {
       partner_showed_lack(view, plan.phrase, plan.phrase.sounded + 1) or not plan.gain > chosen.gain
     }
+  }
+
+  // A better rating is given up only while some play could still lead to a finished tune.
+  claim if result.plans.first() is some(chosen) and are_all_dead_ends(result.plans) {
+    every plan in result.plans { not plan.gain > chosen.gain }
   }
 
   // Rounding never splits a tie. Two ratings are equal, or at least a billionth of a point apart.

@@ -104,9 +104,7 @@ test "a last card is rated and ranked by what it really scores" (seed: Int, lead
 
     // The sort is stable, so equal plays keep the table's order.
     expect plans.map(plan => plan.phrase) == view.playable().sorted_by(phrase => {
-      partner = view.seat().partner()
-      strands = phrase.remaining().get(1) is some(next) and view.board.has_shown_lack(partner, next)
-      (strands, -points_from_last_card(round, :play(phrase.tune)))
+      (calls_for_shown_lack(view, phrase), -points_from_last_card(round, :play(phrase.tune)))
     })
   })
 }
@@ -170,21 +168,30 @@ test "no tune is long enough to put out a player who holds five cards, even afte
   expect not would_go_out_first(each(Seat.all), 4, each(Tune.all).notes)
 }
 
+fn calls_for_shown_lack(view: View, phrase: Phrase) -> Bool {
+  next = phrase.remaining().get(1) else return false
+  view.board.has_shown_lack(view.seat().partner(), next)
+}
+
 // Rounding splits a tie in only about one round in 100, so this plays a few hundred.
-test "plays are listed by rating, and those that are worth the same in the table's order" {
+test "plays are listed by rating, but a call for a shown lack is last unless all are dead ends" {
   set_time_limit(120s)
   for seed in 0..400 {
     each_position(seed, Seat.all[seed % 4], round => {
       view = round.view()
       plans = decide(view).plans
+      has_way_on = plans.any(plan => plan.outlook is :finishes | :in_hand | :counts_on(_, _))
       for at in 1..plans.size {
         (above, below) = (plans[at - 1], plans[at])
-        if above.strands_partner != below.strands_partner {
-          expect below.strands_partner
-        } else if above.gain - below.gain < 1e-12 {
+        is_tied = above.gain - below.gain < 1e-12
+        if calls_for_shown_lack(view, above.phrase) == calls_for_shown_lack(view, below.phrase) {
+          if not is_tied { continue }
           expect above.gain == below.gain
           expect view.playable().filter(phrase => [above.phrase, below.phrase].has(phrase))
             == [above.phrase, below.phrase]
+        } else if has_way_on or is_tied {
+          expect calls_for_shown_lack(view, below.phrase)
+          expect has_way_on or above.gain == below.gain
         }
       }
     })

@@ -60,7 +60,8 @@
   out.
 - Plays are listed by rating, and equal ones in the table's order. Ratings that are less than a
   billionth of a point apart are equal, with any number of cards in hand. A play that calls for a
-  note that the partner has shown they lack comes last.
+  note that the partner has shown they lack comes last, unless every legal play is a dead end, of
+  whatever kind. Then it only comes after the other plays of its own rating.
 - A round can be reviewed only once it's over, since the review shows Inti's hand. `review me` picks
   its round and refuses as `review` does. Both tell of real rounds, also during and after practice.
 - My turns are numbered from 1, with passes and forced plays. `review me` shows those with two or

@@ -46,11 +46,27 @@ test "the review gives the evidence, every play that was weighed, and the choice
 }
 
 test "the review says when a better-rated play was turned down for your sake" {
-  // Inti can't finish Snowmelt or Valley. Snowmelt risks more points, but doesn't call you for a 3.
+  // Island already calls you, so a second call is rated low. But Bells would call you for a 7.
+  book: List<Tune> = [:island, :ember, :valley, :bells]
+  var board = Board.new(:you, book)
+  board.apply(:play(:island), book, denied: 7)
+  board.apply(:play(:ember), book)
+  decision = decide(View { hand: [2, 2, 4, 6, 6, 8, 8, 8, 8, 8], board })
+  expect decision.move() == :play(:valley)
+  expect reason(decision) == "Bells calls for a note you lack"
+
+  // Such a play is listed last even if it ties with the first, which then isn't worth the most.
+  [valley, bells] = decision.plans else panic("Inti has two plays")
+  plans: List<Plan> = [valley, Plan { ..bells, gain: -9.0 }, Plan { ..bells, gain: valley.gain }]
+  expect reason(Decision { ..decision, plans }) == "no play was worth more"
+}
+
+test "nothing is turned down for your sake if every play is a dead end" {
+  // Inti can't finish Snowmelt or Valley. Snowmelt doesn't call you for a 3, but risks more points.
   book: List<Tune> = [:ember, :valley, :snowmelt]
   decision = inti_decides(book, [:pass, :play(:ember)], [2, 2, 2, 2, 2, 2, 6, 6, 8, 8])
-  expect decision.move() == :play(:snowmelt)
-  expect reason(decision) == "Valley calls for a note you lack"
+  expect decision.move() == :play(:valley)
+  expect reason(decision) == "it was worth the most"
 }
 
 test "the review tells what your choice of tune showed, and what a play would drop" {

@@ -264,12 +264,11 @@ test "going out is told once, with its points, after the turns before it" {
 
 // In these, the two plays are worth exactly the same, though their sums round differently.
 test "the hint keeps the table's order for equal plays, late in a round" {
-  expect last_reply(1469, "i\n\n\n\n\n\nhint")[2..] == [
-    "  +0.7 Puma       6 [7] 8           counts on Inti's 8 (63%)",
-    "  +0.7 Bells      8 [7] 8           counts on Inti's 8 (63%)",
-    "         and drops Puma",
-    "In your seat, Inti would play on Puma.",
-    "Which tune: p or b?",
+  expect last_reply(10290, "e\n\n\n\n\n\nhint")[1..] == [
+    "  +1.3 Uplands   [3] 6  7  8        counts on Inti's 6 and 8 (67%)",
+    "  +1.3 Kantu     [7] 8  5  6        counts on Inti's 8 and 6 (67%)",
+    "In your seat, Inti would play on Uplands.",
+    "Which tune: u or k?",
   ]
 }
 
@@ -294,13 +293,13 @@ test "the review doesn't say that one of two equal plays was worth the most" {
   ]
 }
 
-test "the review doesn't say that a play was worth the most, if one that's listed last ties it" {
+test "the review doesn't say that a play was worth the most, if a call for a shown lack ties it" {
   review = last_reply(1908, "f\n\n\n\n\n\n\n\n\n\nreview")
   turn = review[(review.find("Turn 6. Inti held 4 6 6 6 8.") else panic("no such turn"))..]
   expect turn[2..6] == [
     "  -0.2 Journey   [4] 1  2  3  6  5  dead end: Inti would be a 2 short",
-    "  -0.7 Moonrise  [4] 5  7  8        dead end: you showed no 7",
     "  -0.2 Condor     2  5  6 [8] 7  6  dead end: you showed no 7",
+    "  -0.7 Moonrise  [4] 5  7  8        dead end: you showed no 7",
     "  Inti began Journey with a 4, as no play was worth more.",
   ]
 }
@@ -396,8 +395,22 @@ test "review me picks its round, and refuses, as review does" {
   }
 }
 
-// Kantu was rated higher than the hint's choice, which doesn't call Inti for a note that it lacks.
-test "review me goes over each choice, and a play that was rated higher isn't a match or a loss" {
+// Orchid was rated higher than the hint's choice, which doesn't call Inti for a note that it lacks.
+test "in review me, a play that was rated higher isn't a match or a loss" {
+  review = last_reply(227, "f\nf\nf\np\ni\ny\nhint\no\ny\nc\npass\nj\nreview me")
+  expect turn_in(review, "Turn 7. You held 1 3 5 5, and Inti held 2 2 8 8.")[1..] == [
+    "  -4.3 Dawn      [1] 2  3  4        counts on Inti's 2 and 4 (49%)",
+    "  -0.3 Condor     2 [5] 6  8  7  6  dead end: Inti showed no 6",
+    "  -1.1 Orchid    [5] 6  5  7  8     dead end: Inti showed no 6",
+    "  You began Orchid with a 5, but Inti would have played on Dawn.",
+    "  In the end, Orchid faded.",
+  ]
+
+  expect review.last_items(3)
+    == ["Choices that matched or tied with Inti's: 7 of 8.", "", next_round_prompt]
+}
+
+test "review me goes over each choice" {
   reply = last_reply(166, "\n\n\nf\n\nu\n\n\nk\n\np\nReview Me 1")
   expect reply[..reply.size - 1] == [
     "--- Review of your play in round 1 ---",
@@ -422,9 +435,9 @@ test "review me goes over each choice, and a play that was rated higher isn't a 
     "Turn 9. You held 3 7 7, and Inti held 2 2 2.",
     "  Inti showed no 6, by passing.",
     "  Inti showed no 8, by passing.",
-    "  -0.8 Ember     [3] 2  1           dead end: you would be a 1 short",
     "  +0.0 Kantu     [7] 8  5  6        dead end: Inti showed no 8",
-    "  You began Kantu with a 7, but Inti would have played on Ember.",
+    "  -0.8 Ember     [3] 2  1           dead end: you would be a 1 short",
+    "  You began Kantu with a 7, as Inti would have.",
     "  In the end, Kantu faded.",
     "",
     "Turn 11. You held 7, and Inti held 2 2.",
@@ -437,7 +450,7 @@ test "review me goes over each choice, and a play that was rated higher isn't a 
     "  You took over Puma with a 7, which tied with Thunder.",
     "  In the end, Puma faded.",
     "",
-    "Choices that matched or tied with Inti's: 3 of 4.",
+    "Choices that matched or tied with Inti's: 4 of 4.",
     "",
   ]
 }

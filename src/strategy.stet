@@ -318,7 +318,8 @@ fn with_ties_leveled(plans: [Plan]) -> List<Plan> {
   leveled
 }
 
-// Puts the plans in order of gain, but those that strand the partner last.
+// Puts the plans in order of gain, but those that strand the partner last. If all are dead ends,
+// stranding the partner only loses a tie.
 fn ranked(plans: [Plan]) -> List<Plan> {
   claim result.is_empty() == plans.is_empty()
   claim every plan in result {
@@ -330,12 +331,22 @@ fn ranked(plans: [Plan]) -> List<Plan> {
   }
 
   claim if result.first() is some(best) and best.strands_partner {
-    every plan in plans { plan.strands_partner }
+    every plan in plans {
+      plan.strands_partner or (are_all_dead_ends(plans) and plan.gain != best.gain)
+    }
   }
 
   // The first gains as much as any plan that doesn't strand the partner.
   claim if result.first() is some(best) {
     every plan in plans { plan.strands_partner or not plan.gain > best.gain }
+  }
+
+  claim if result.first() is some(best) and are_all_dead_ends(plans) {
+    every plan in plans { not plan.gain > best.gain }
+  }
+
+  if plans.all(plan => plan.outlook.chance() == 0.0) {
+    return plans.sorted_by(plan => (-plan.gain, plan.strands_partner))
   }
 
   by_gain = plans.sorted_by(plan => -plan.gain)
@@ -377,10 +388,13 @@ pub fn decide(view: View) -> Decision uses nothing {
     any plan in result.plans { plan.phrase == phrase }
   }
 
-  // The partner is called for a note that they lack only if every legal play would call for one.
+  // The partner is called for a note that they lack only if every legal play is a dead end, and any
+  // that's rated the same would call for one too.
   claim if result.plans.first() is some(chosen)
       and partner_showed_lack(view, chosen.phrase, chosen.phrase.sounded + 1) {
-    every phrase in view.playable() { partner_showed_lack(view, phrase, phrase.sounded + 1) }
+    are_all_dead_ends(result.plans) and every plan in result.plans {
+      plan.gain != chosen.gain or partner_showed_lack(view, plan.phrase, plan.phrase.sounded + 1)
+    }
   }
 
   // A last card is rated at what it scores, and no other play of it would score more.

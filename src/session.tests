@@ -952,3 +952,25 @@ test "the hint lists dead ends of any kind by rating, and a call for a shown lac
     "Which tune: c, r or n?",
   ]
 }
+
+test "Inti expects no answer when counting the cards shows that you can't have the note" {
+  // Killa's one card has to be the last 7.
+  input = "r\nr\nr\ni\npass\nu\nj\npass\nx\nf"
+  reply = last_reply(3759, input)
+  expect reply.has("Inti recovered Xauxa with a 2.")
+  expect reply.has("     You             odd   2 cards   shown to lack 3")
+  expect turn_in(last_reply(3759, "{input}\ni\nreview"), "Turn 10. Inti held 2 8.") == [
+    "  You showed no 3, by passing.",
+    "  +0.0 Xauxa      6  5 [2] 1  2     dead end: Inti would be a 2 short",
+    "         and drops Fiesta",
+    "  -1.7 Fiesta     3  4  7 [8] 7     dead end: you can't have all it needs",
+    "  Inti recovered Xauxa with a 2, as it was worth the most.",
+    "  In the end, Xauxa went unfinished.",
+  ]
+}
+
+test "the hint expects no answer when counting the cards shows that Inti can't have the note" {
+  // Wayra has to hold both of the 6s that are left.
+  expect last_reply(19629, "t\nt\nt\nt\nx\nx\nc\nl\npass\nhint")
+    .has("  -5.1 Condor     2  5  6  8 [7] 6  dead end: Inti can't have all it needs")
+}

@@ -2,6 +2,7 @@
 // tells what was really weighed.
 part proofs/strategy
 
+import ./counting { is_ruled_out }
 import ./inference { Guess, missing_from }
 import ./phrase { Move, Phrase }
 import ./prospects { Prospects, is_open_to_rivals, is_open_to_us }
@@ -367,6 +368,12 @@ pub fn decide(view: View) -> Decision uses nothing {
   // No tune is ever valued as the pair's own while it calls the partner for a note that they lack.
   claim before Planner.worth(_, _, phrase) {
     not (phrase.calls(view.seat().partner()) and partner_showed_lack(view, phrase, phrase.sounded))
+  }
+
+  // Nor while it calls them for one that they can't have, however the unseen cards lie.
+  claim before Planner.worth(_, _, phrase) {
+    not (phrase.calls(view.seat().partner())
+      and is_ruled_out(view.board, view.seat().partner(), phrase.next_note()))
   }
 
   // The rating picks the play, among those that don't call for a note that the partner lacks.

@@ -1,5 +1,6 @@
 import random { Rng }
 import ./board { Board, going_out_bonus }
+import ./deals { is_held_in_some_deal }
 import ./round { Round }
 import ./tunes { Tune }
 
@@ -199,15 +200,14 @@ test "plays are listed by rating, but a call for a shown lack is last unless all
 }
 
 // Tries each reply that the partner could make to the move, and returns the table's best worth.
-// They may answer one call or none, but not with a note that they have shown they lack.
+// They may answer one call or none, but not with a note that they can't have.
 fn worth_with_best_reply(planner: Planner, hand: [Note], move: Move) -> F64 {
   board = planner.view.board
   partner = board.to_play.partner()
   phrases = board.face_up().map(phrase => phrase.after(board.to_play, move))
-  notes = partner.half.notes.filter(note => not board.has_shown_lack(partner, note))
   calls = phrases
     .filter(phrase => phrase.status == :held(partner.pair))
-    .filter(phrase => notes.has(phrase.next_note()))
+    .filter(phrase => is_held_in_some_deal(board, partner, phrase.next_note()))
 
   var best = -F64.infinity()
   for reply in calls.map(phrase => Move.play(phrase.tune)) + [Move.pass] {
@@ -222,7 +222,7 @@ fn worth_with_best_reply(planner: Planner, hand: [Note], move: Move) -> F64 {
   best
 }
 
-test "a rating expects the best reply that the partner could make" (seed: Int, leader: Seat) {
+fn expect_ratings_allow_for_best_reply(seed: Int, leader: Seat) {
   each_position(seed, leader, round => {
     view = round.view()
     if view.hand.size == 1 { return }
@@ -235,4 +235,16 @@ test "a rating expects the best reply that the partner could make" (seed: Int, l
       expect (plan.gain - (played - passed)).abs() < tie_margin
     }
   })
+}
+
+test "a rating expects the best reply that the partner could make" (seed: Int, leader: Seat) {
+  expect_ratings_allow_for_best_reply(seed, leader)
+}
+
+// Counting rules out a call in only a few rounds, so this plays a few hundred.
+test "a rating expects no reply that counting the cards rules out" {
+  set_time_limit(120s)
+  for seed in 0..300 {
+    expect_ratings_allow_for_best_reply(seed, Seat.all[seed % 4])
+  }
 }

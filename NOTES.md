@@ -17,7 +17,8 @@
 8. No plan counts on a note that could only be played after one of the pair has gone out.
 9. With a last card, Inti, the rivals and the hint take the most points that it can score.
 10. No rating, for any player, gains anything from the partner answering a call for a note that they
-    have shown they lack.
+    can't have. A player can't have a note if the cards played, the hands' sizes and the lacks shown
+    leave no way for them to hold it.
 11. The hint and the review never say that a player hinted at a note that they had shown they
     lacked, or whose six cards had all been played.
 12. Practice never changes the real game: its totals, its winner, its later deals and its reviews
@@ -52,10 +53,12 @@
 - A pair has no chance of a tune if, playing the rest of it between them, one of the two would play
   their last card before its last note. Every rating allows for that, for either pair. Such a play
   reads "dead end: you would go out first", or names Inti, unless another dead end applies.
-- A tune that calls the partner for a note that they have shown they lack is rated as if the pair
-  had dropped it, and doesn't use up the one call that the partner can answer. That goes for every
-  face-up tune, after the play and after the pass that it's compared with. A tune that needs the
-  note only later can't be finished either, but isn't rated as dropped for that.
+- A tune that calls the partner for a note that they can't have is rated as if the pair had dropped
+  it, and doesn't use up the one call that the partner can answer. That goes for every face-up tune,
+  after the play and after the pass that it's compared with. A tune that needs the note only later
+  can't be finished either, but isn't rated as dropped for that.
+- A note that's ruled out only by counting the cards isn't shown, so it changes nothing in the
+  table, in what fades, or in which play comes last.
 - A last card is rated at the points of the tune that it finishes, or +0.0, without the 3 for going
   out.
 - Plays are listed by rating, and equal ones in the table's order. Ratings that are less than a

@@ -1,6 +1,8 @@
 // What anyone can tell of a player's hand from the cards played, the hands' sizes and the lacks
 // shown.
-import ./board { Board, times_sounded }
+part proofs/counting
+
+import ./board { Board, copies_per_note, times_sounded }
 import ./scale { Note, Seat }
 
 spec fn could_be_hand(board: Board, seat: Seat, hand: [Note]) -> Bool {
@@ -26,4 +28,37 @@ pub spec fn is_ruled_out(board: Board, seat: Seat, note: Note) -> Bool {
     and every hands: (List<Note>, List<Note>) {
       if could_be_hands(board, seat, hands.0, hands.1) { not hands.0.has(note) }
     }
+}
+
+// Counts the unplayed copies of a note, unless the player has shown they lack it.
+fn copies_open_to(board: Board, seat: Seat, note: Note) -> Int {
+  if board.has_shown_lack(seat, note) { 0 } else { copies_per_note - board.copies_played(note) }
+}
+
+// Says whether there's any way for the player to hold this note.
+pub fn could_hold(board: Board, seat: Seat, note: Note) -> Bool {
+  claim if result { not is_ruled_out(board, seat, note) } by {
+    prove every hands: (List<Note>, List<Note>) {
+      if could_be_hands(board, seat, hands.0, hands.1) { not is_ruled_out(board, seat, note) }
+    } by {
+      note_can_be_dealt(board, seat, hands.0, hands.1, note)
+    }
+  }
+
+  claim every hands: (List<Note>, List<Note>) {
+    if could_be_hands(board, seat, hands.0, hands.1) and hands.0.has(note) { result }
+  } by {
+    held_note_is_left_over(board, seat, hands.0, hands.1, note)
+  }
+
+  // If it takes every card that's open to the rival to fill their hand, they hold all of those.
+  rival = seat.rival()
+  open_to_rival = rival.half.notes.sum(other => copies_open_to(board, rival, other))
+  prove open_to_rival == cards_open(board, rival)
+  rival_has_all = open_to_rival == board.cards_left(rival) and not board.has_shown_lack(rival, note)
+
+  seat.owns(note)
+    and board.cards_left(seat) > 0
+    and copies_open_to(board, seat, note) > 0
+    and not rival_has_all
 }

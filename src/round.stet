@@ -7,6 +7,7 @@ import ./board {
   Board, cards_per_hand, changes_hands_fairly, copies_per_note, is_known_gone, is_sounded, is_step,
   step_scores_once, times_sounded,
 }
+import ./counting { could_be_hands, could_hold }
 import ./phrase { Move, Phrase, Status }
 import ./progress { turns_left_at_most }
 import ./scale { Half, Note, Pair, Seat }
@@ -110,6 +111,15 @@ pub proof fn nobody_holds_a_gone_note(round: Round) {
     // In either, the other half never held one.
     prove every seat: Seat { seat.owns(note) or not round.hand_of(seat).has(note) }
   }
+}
+
+// Counting the cards never rules out a note that a player really holds.
+pub proof fn counting_allows_the_real_hands(round: Round, seat: Seat, note: Note) {
+  claim could_be_hands(round.board, seat, round.hand_of(seat), round.hand_of(seat.rival()))
+  claim if round.hand_of(seat).has(note) { could_hold(round.board, seat, note) }
+
+  spec hands = (round.hands[Int(seat)], round.hands[Int(seat.rival())])
+  prove could_be_hands(round.board, seat, hands.0, hands.1)
 }
 
 // Returns what the player whose turn it is can see.

@@ -2,7 +2,7 @@
 // tells what was really weighed.
 part proofs/strategy
 
-import ./counting { is_ruled_out }
+import ./counting { could_hold, is_ruled_out }
 import ./inference { Guess, missing_from }
 import ./phrase { Move, Phrase }
 import ./prospects { Prospects, is_open_to_rivals, is_open_to_us }
@@ -156,10 +156,10 @@ fn expected_lead(phrase: Phrase, ours: F64, theirs: F64, we_try_first: Bool) -> 
   lead * F64(phrase.tune.points()) * discount_per_note.powi(phrase.tune.notes.size - phrase.sounded)
 }
 
-// Says whether the phrase calls the partner, for a note that they haven't shown they lack.
+// Says whether the phrase calls the partner, for a note that they could hold.
 fn Planner.partner_may_answer(self, phrase: Phrase) -> Bool {
   partner = @view.seat().partner()
-  phrase.calls(partner) and not @view.board.has_shown_lack(partner, phrase.next_note())
+  phrase.calls(partner) and could_hold(@view.board, partner, phrase.next_note())
 }
 
 // The partner answers at most one call, of those that they may. The rest are valued as dropped.

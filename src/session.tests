@@ -974,3 +974,23 @@ test "the hint expects no answer when counting the cards shows that Inti can't h
   expect last_reply(19629, "t\nt\nt\nt\nx\nx\nc\nl\npass\nhint")
     .has("  -5.1 Condor     2  5  6  8 [7] 6  dead end: Inti can't have all it needs")
 }
+
+test "the hint doesn't say that Inti hinted at a note that Wayra must hold all of" {
+  expect last_reply(19629, "t\nt\nt\nt\nx\nx\nc\nl\npass\nhint")[1..] == [
+    "  Inti showed no 2, by passing.",
+    "  -5.1 Condor     2  5  6  8 [7] 6  dead end: Inti can't have all it needs",
+    "In your seat, Inti would play on Condor.",
+    "Your only play is Condor. Press Enter to play it.",
+  ]
+}
+
+const review_of_seed_839 = "k\nk\np\nr\ny\nl\ny\nr\nf\nu\nreview"
+
+test "the review doesn't say that you hinted at a note that Killa must hold all of" {
+  expect turn_in(last_reply(839, review_of_seed_839), "Turn 9. Inti held 2 2.")[..4] == [
+    "  You showed no 1, by beginning Fiesta when called.",
+    "  +0.0 Condor    [2] 5  6  8  7  6  dead end: Inti would be a 6 short",
+    "         and drops Fiesta",
+    "  Inti began Condor with a 2, as it was the only play.",
+  ]
+}

@@ -1,5 +1,6 @@
 // Works out what another player probably holds, from one player's view.
 import ./board { Board, copies_per_note, times_sounded }
+import ./counting { is_ruled_out }
 import ./phrase { Phrase }
 import ./scale { Note, Seat }
 import ./view { View }
@@ -22,6 +23,7 @@ pub fn hinted_notes(board: Board, seat: Seat) -> List<Note> {
     seat.owns(note)
       and not board.has_shown_lack(seat, note)
       and times_sounded(board.phrases, note) < 6
+      and not is_ruled_out(board, seat, note)
   }
 
   chosen = board.phrases.filter(phrase => {

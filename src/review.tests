@@ -1,4 +1,5 @@
 import random
+import ./deals { is_held_in_some_deal }
 import ./phrase { Move }
 import ./round { Round }
 import ./scale { Note }
@@ -85,7 +86,6 @@ expect outlook_text(:inti, :in_hand) == "the rest is in hand"
 
 // Works out from the turns so far which notes the player has hinted at, and could still hold.
 fn expected_hints(board: Board, seat: Seat) -> List<Text> {
-  played = board.turns.filter_map(turn => turn.played_on).map(phrase => phrase.next_note())
   begun = board.turns
     .filter(turn => turn.seat == seat and turn.played_on?.sounded == 0)
     .filter_map(turn => turn.played_on?.tune)
@@ -97,8 +97,7 @@ fn expected_hints(board: Board, seat: Seat) -> List<Text> {
 
   notes = seat.half.notes
     .filter(note => to_come.has(note))
-    .filter(note => not board.has_shown_lack(seat, note))
-    .filter(note => played.count(card => card == note) < 6)
+    .filter(note => is_held_in_some_deal(board, seat, note))
 
   if notes.is_empty() { return [] }
   ["  {seat.title} hinted at {note_series(notes, "and")}, by choice of tune."]

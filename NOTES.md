@@ -19,8 +19,8 @@
 10. No rating, for any player, gains anything from the partner answering a call for a note that they
     can't have. A player can't have a note if the cards played, the hands' sizes and the lacks shown
     leave no way for them to hold it.
-11. The hint and the review never say that a player hinted at a note that they had shown they
-    lacked, or whose six cards had all been played.
+11. The hint and the reviews never say that a player hinted at a note that they couldn't have at
+    that turn.
 12. Practice never changes the real game: its totals, its winner, its later deals and its reviews
     are as if I had never practiced.
 13. If I repeat my real moves in practice, each with any `no` that I added, from any turn, the round

@@ -1,6 +1,6 @@
 // Works out what another player probably holds, from one player's view.
 import ./board { Board, copies_per_note, times_sounded }
-import ./counting { is_ruled_out }
+import ./counting { could_hold, is_ruled_out }
 import ./phrase { Phrase }
 import ./scale { Note, Seat }
 import ./view { View }
@@ -32,9 +32,7 @@ pub fn hinted_notes(board: Board, seat: Seat) -> List<Note> {
   })
 
   seat.half.notes.filter(note => {
-    chosen.any(phrase => phrase.remaining().has(note))
-      and not board.has_shown_lack(seat, note)
-      and board.copies_played(note) < copies_per_note
+    chosen.any(phrase => phrase.remaining().has(note)) and could_hold(board, seat, note)
   })
 }
 

@@ -395,9 +395,11 @@ test "review me picks its round, and refuses, as review does" {
   }
 }
 
+const review_me_of_seed_227 = "f\nf\nf\np\ni\ny\nhint\no\ny\nc\npass\nj\nreview me"
+
 // Orchid was rated higher than the hint's choice, which doesn't call Inti for a note that it lacks.
 test "in review me, a play that was rated higher isn't a match or a loss" {
-  review = last_reply(227, "f\nf\nf\np\ni\ny\nhint\no\ny\nc\npass\nj\nreview me")
+  review = last_reply(227, review_me_of_seed_227)
   expect turn_in(review, "Turn 7. You held 1 3 5 5, and Inti held 2 2 8 8.")[1..] == [
     "  -4.3 Dawn      [1] 2  3  4        counts on Inti's 2 and 4 (49%)",
     "  -0.3 Condor     2 [5] 6  8  7  6  dead end: Inti showed no 6",
@@ -993,4 +995,19 @@ test "the review doesn't say that you hinted at a note that Killa must hold all 
     "         and drops Fiesta",
     "  Inti began Condor with a 2, as it was the only play.",
   ]
+}
+
+test "a tune that was still face up after the last card went unfinished, in both reviews" {
+  review = last_reply(839, review_of_seed_839)
+  expect turn_in(review, "Turn 7. Inti held 2 2 2 6.").last()
+    == "  In the end, Xauxa went unfinished."
+  expect turn_in(review, "Turn 8. Inti held 2 2 2.").last() == "  In the end, Llama faded."
+  expect turn_in(review, "Turn 9. Inti held 2 2.").last() == "  In the end, Condor went unfinished."
+
+  yours = last_reply(227, review_me_of_seed_227)
+  expect turn_in(yours, "Turn 11. You held 3, and Inti held 2 8 8.").last()
+    == "  In the end, Journey went unfinished."
+
+  expect last_reply(133, "{nine_turns_of_seed_133}e no 1\nreview")
+    .has("  In the end, River went unfinished.")
 }

@@ -203,6 +203,13 @@ pub fn Round.play(edit self, move: Move, denied: Note? = none) {
     nobody_holds_a_gone_note(self)
   }
 
+  // A last card ends the round at once, so nothing fades that the players wouldn't be told of.
+  claim if @board.gone_out() is not none {
+    every i, phrase in @board.phrases {
+      if phrase.status == :faded { (old @board.phrases).get(i)?.status == Status.faded }
+    }
+  }
+
   if @view().turn_refusal(move, denied) is some(refusal) { fail refusal }
   if move is :play(tune) {
     phrase = @board.phrase_of(tune) else panic("a legal move names a face-up tune")

@@ -1011,3 +1011,40 @@ test "a tune that was still face up after the last card went unfinished, in both
   expect last_reply(133, "{nine_turns_of_seed_133}e no 1\nreview")
     .has("  In the end, River went unfinished.")
 }
+
+// Works out what became of a tune from what the game printed while the round was played.
+fn fate_as_told(told: [Text], title: Str) -> Text {
+  if told.any(line => line.starts_with("  {title} faded,")) { return "{title} faded" }
+  for at in 1..told.size {
+    if told[at].starts_with("  Finished!") and told[at - 1].contains(" {title} with ") {
+      winners = told[at].cut_text(" points to ").1 else panic("a finished tune scores for a pair")
+      return "{winners.trim_suffix(".")} scored {title}"
+    }
+  }
+
+  "{title} went unfinished"
+}
+
+test "both reviews give each tune the end that the game told of when it happened" {
+  set_time_limit(120s)
+  for seed in 0..60 {
+    var session = Session.new(seed), rng = random.stream(seed, 1)
+    for _ in 0..rounds_per_game {
+      while session.game.stage() == :your_turn {
+        session.respond(random_line(session.game, you_say_no: seed % 2 == 1, edit rng))
+      }
+
+      told = session.take_output()
+      reviews = reply_to(edit session, "review") + reply_to(edit session, "review me")
+      for at, line in reviews {
+        fate = line.strip_prefix("  In the end, ") else continue
+        tune = Tune.all.first_where(tune => reviews[at - 1].contains(" {tune.title} with a"))
+          else panic("the line before names the play")
+
+        expect fate == "{fate_as_told(told, tune.title)}."
+      }
+
+      session.respond("")
+    }
+  }
+}

@@ -30,12 +30,15 @@
 15. Saying no never costs me a card or a turn.
 16. Only I say no, and only by typing it. A game in which I never do is untouched by it, apart from
     the help.
+17. A review says that a tune faded only if the game said so when it happened.
 
 ## Other rules that a player would notice
 - Play goes you, Killa, Inti, Wayra, and the rounds are led in that order. Equal totals are a draw.
 - A player who is called by two phrases can answer only one, and stumbles on the other.
 - A pair may pick up a phrase that it dropped itself, if the rivals haven't.
 - A tune whose first note is known to be gone is skipped, and never turned up.
+- Nothing fades or is turned up after a player's last card. Both reviews say that a tune which was
+  still face up "went unfinished".
 - A tune may be typed by its whole name, and `pass` may be typed. Case doesn't matter.
 - A note that I say no to, as in `i no 5`, counts from that move on as one that I've shown I lack:
   in the table, for all three computer players, in the hint, and for tunes that fade or are skipped.

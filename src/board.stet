@@ -202,11 +202,13 @@ pub fn Board.apply(edit self, move: Move, book: [Tune], denied: Note? = none) {
       }
   }
 
-  // A phrase fades when its next note is gone, and only then.
-  claim @has_no_stuck_phrase()
+  // A phrase fades when its next note is gone, and only then, but never with a last card.
+  spec goes_out = (old self).cards_left(old @to_play) == 1
+    and any phrase in old @phrases { move == :play(phrase.tune) }
+  claim goes_out or @has_no_stuck_phrase()
   claim every i, phrase in @phrases {
     if phrase.status == :faded and (old @phrases).get(i)?.status != Status.faded {
-      is_known_gone(@phrases, @lacks, phrase.tune.notes[phrase.sounded])
+      not goes_out and is_known_gone(@phrases, @lacks, phrase.tune.notes[phrase.sounded])
     }
   }
 
@@ -230,8 +232,6 @@ pub fn Board.apply(edit self, move: Move, book: [Tune], denied: Note? = none) {
   }
 
   // The board records exactly the lacks that the move shows or the player tells, and forgets none.
-  spec goes_out = (old self).cards_left(old @to_play) == 1
-    and any phrase in old @phrases { move == :play(phrase.tune) }
   claim every lack in @lacks {
     (old @lacks).has(lack)
       or (lack.seat == old @to_play and lack.note == denied and not goes_out)
@@ -266,8 +266,9 @@ pub fn Board.apply(edit self, move: Move, book: [Tune], denied: Note? = none) {
     }
   }
 
-  faded = @fade_stuck_phrases()
-  turned_up = @turn_up(book)
+  // A last card ends the round at once, with the other tunes as they lie.
+  faded: List<Phrase> = if is_last_card { [] } else { @fade_stuck_phrases() }
+  turned_up: List<Tune> = if is_last_card { [] } else { @turn_up(book) }
   @turns.push(Turn { seat, played_on, stumbled_on, lacks, denied: newly_denied, faded, turned_up })
   @to_play = seat.next()
 }

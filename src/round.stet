@@ -27,7 +27,7 @@ pub type Round {
   claim every lack in @board.lacks { not @hands[Int(lack.seat)].has(lack.note) }
   // The board's count of a player's cards, which every plan relies on, is the size of their hand.
   claim every seat: Seat { @board.cards_left(seat) == @hands[Int(seat)].size }
-  claim @board.has_no_stuck_phrase()
+  claim @board.gone_out() is not none or @board.has_no_stuck_phrase()
   // No card is made up, so once all six of a note have been played, nobody holds one.
   claim every note: Note {
     times_sounded(@board.phrases, note) + copies_held(@hands, note) <= copies_per_note

@@ -35,7 +35,7 @@ fn Model.is_dead(self, note: Int) -> Bool {
 }
 
 fn Model.refill(edit self) {
-  @table = @table.filter(m => m.at < m.tune.notes.size and not @is_dead(m.wanted()))
+  @table = @table.filter(m => not @is_dead(m.wanted()))
   for tune in replace(edit @stock, []) {
     if @table.count(m => m.tune.notes[0] % 2 == tune.notes[0] % 2) == 3 {
       @stock.push(tune)
@@ -70,9 +70,14 @@ fn Model.play(edit self, move: Move, denied: Note?) {
     }
   }
 
-  if @hands[@player].is_empty() { @scores[pair] += 3 }
-  if denied is some(note) and not @hands[@player].is_empty() { @lacks.add((@player, note)) }
-  @refill()
+  @table.retain(m => m.at < m.tune.notes.size)
+  if @hands[@player].is_empty() {
+    @scores[pair] += 3
+  } else {
+    if denied is some(note) { @lacks.add((@player, note)) }
+    @refill()
+  }
+
   @player = (@player + 1) % 4
 }
 

@@ -450,7 +450,7 @@ test "review me goes over each choice" {
     "  +0.0 Puma       6 [7] 8           dead end: Inti showed no 8",
     "         and drops Ember",
     "  You took over Puma with a 7, which tied with Thunder.",
-    "  In the end, Puma faded.",
+    "  In the end, Puma went unfinished.",
     "",
     "Choices that matched or tied with Inti's: 4 of 4.",
     "",

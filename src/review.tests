@@ -134,3 +134,53 @@ test "the hint and the review name just the hinted notes that could be held at t
     expect hints_in(review_lines(1, record_of(round.board, decisions))) == reviewed
   }
 }
+
+// Lists every reason that would be true of Inti's move, from the rules and the ratings.
+fn true_reasons(decision: Decision) -> List<Text> {
+  view = decision.view
+  if view.refusal(:pass) is none { return ["there was no legal play"] }
+  if view.playable().size == 1 { return ["it was the only play"] }
+  chosen = decision.plans[0]
+  others = decision.plans[1..]
+  if others.all(other => other.gain < chosen.gain) { return ["it was worth the most"] }
+  if others.all(other => other.gain <= chosen.gain) { return ["no play was worth more"] }
+  others
+    .filter(other => other.gain > chosen.gain)
+    .filter(
+      other => other.phrase.remaining().get(1) is some(next)
+        and view.board.has_shown_lack(:you, next)
+    )
+    .map(other => "{other.phrase.tune.title} calls for a note you lack")
+}
+
+test "every reason that the review prints is true, and each kind of reason comes up" {
+  set_time_limit(120s)
+  var printed = Set<Text>()
+  for seed in 0..300 {
+    var rng = random.new(seed)
+    var round = Round.deal(Seat.all[seed % 4], edit rng)
+    var decisions = List<Decision>()
+    while not round.board.is_over() {
+      view = round.view()
+      var move = rng.choice(view.playable()).map(phrase => Move.play(phrase.tune)) else Move.pass
+      if view.seat() == :inti {
+        decision = decide(view)
+        move = decision.move()
+        decisions.push(decision)
+      }
+
+      // Saying no whenever you may gives Inti more calls to avoid.
+      deniable = Seat.you.half.notes.filter(note => view.turn_refusal(move, note) is none)
+      round.play(move, if view.seat() == :you { rng.choice(deniable) } else { none })
+    }
+
+    lines = review_lines(1, record_of(round.board, decisions))
+    reasons = lines.filter_map(line => "{(try line.cut_text(", as ").1).trim_suffix(".")}")
+    expect reasons.size == decisions.size
+    for at, given in reasons { expect true_reasons(decisions[at]).has(given) }
+    printed.extend(reasons)
+  }
+
+  kinds = ["no legal play", "only play", "worth the most", "worth more", "a note you lack"]
+  expect kinds.filter(kind => not printed.any(given => given.ends_with(kind))) == []
+}

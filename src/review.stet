@@ -3,7 +3,7 @@ import ./board { Board, Lack }
 import ./game { Record }
 import ./inference { hinted_notes }
 import ./scale { Seat }
-import ./strategy { Decision, Outlook, Plan, decide, is_tie }
+import ./strategy { Decision, Outlook, Plan, decide, is_tie, partner_showed_lack }
 import ./tunes { Tune }
 import ./view { View }
 import ./wording { action, cards, melody, name_of, note_series, one, pair_name, possessive, titles }
@@ -73,8 +73,20 @@ fn reason(decision: Decision) -> Text {
       == every other in decision.plans[1..] { not other.gain >= chosen.gain }
   }
 
-  claim if result == "no play was worth more" {
-    every other in decision.plans { not other.gain > decision.plans[0].gain }
+  claim (result == "no play was worth more")
+    == (decision.plans is [chosen, _, ..]
+      and (every other in decision.plans { not other.gain > chosen.gain })
+      and any other in decision.plans[1..] { other.gain == chosen.gain })
+
+  claim (result == "there was no legal play") == decision.plans.is_empty()
+  claim (result == "it was the only play") == (decision.plans.size == 1)
+
+  // If a play that was rated higher was turned down, it names one.
+  claim if any other in decision.plans { other.gain > decision.plans[0].gain } {
+    any other in decision.plans {
+      other.gain > decision.plans[0].gain
+        and result == "{other.phrase.tune.title} calls for a note you lack"
+    }
   }
 
   [best, _, ..] = decision.plans else {
@@ -91,6 +103,22 @@ fn reason(decision: Decision) -> Text {
 
   is_tied = decision.plans[1..].any(plan => plan.gain == best.gain)
   if is_tied { "no play was worth more" } else { "it was worth the most" }
+}
+
+// The reasons are true of the table, and not just of the list of plans.
+pub proof fn reasons_fit_the_table(view: View) {
+  claim if decide(view) returns decision and reason(decision) returns given {
+    (given == "there was no legal play") == view.allows(:pass)
+      and (given == "it was the only play") == (view.playable().size == 1)
+  }
+
+  claim if decide(view) returns decision {
+    every other in decision.plans {
+      if other.gain > decision.plans[0].gain {
+        partner_showed_lack(view, other.phrase, other.phrase.sounded + 1)
+      }
+    }
+  }
 }
 
 fn fate(board: Board, tune: Tune) -> Text {

@@ -204,7 +204,7 @@ fn Planner.gain(self, hand: [Note], phrase: Phrase) -> F64 {
 }
 
 // Says whether the player's partner has shown that they lack the note at this place in the tune.
-spec fn partner_showed_lack(view: View, phrase: Phrase, at: Int) -> Bool {
+pub spec fn partner_showed_lack(view: View, phrase: Phrase, at: Int) -> Bool {
   phrase.tune.notes.get(at) is some(note) and view.board.has_shown_lack(view.seat().partner(), note)
 }
 
@@ -322,7 +322,7 @@ fn with_ties_leveled(plans: [Plan]) -> List<Plan> {
 // Puts the plans in order of gain, but those that strand the partner last. If all are dead ends,
 // stranding the partner only loses a tie.
 fn ranked(plans: [Plan]) -> List<Plan> {
-  claim result.is_empty() == plans.is_empty()
+  claim result.size == plans.size
   claim every plan in result {
     any other in plans { identical(plan, other) }
   }
@@ -351,11 +351,15 @@ fn ranked(plans: [Plan]) -> List<Plan> {
   }
 
   by_gain = plans.sorted_by(plan => -plan.gain)
+  prove by_gain.count(plan => not plan.strands_partner)
+      + by_gain.count(plan => plan.strands_partner)
+    == by_gain.size
   by_gain.filter(plan => not plan.strands_partner) + by_gain.filter(plan => plan.strands_partner)
 }
 
 pub fn decide(view: View) -> Decision uses nothing {
   claim view.refusal(result.move()) is none
+  claim result.plans.size == view.playable().size
   claim every plan in result.plans { view.playable().has(plan.phrase) }
   claim every plan in result.plans { respects_shown_lacks(view, plan) }
   claim every plan in result.plans { respects_going_out(view, plan) }
@@ -424,6 +428,11 @@ pub fn decide(view: View) -> Decision uses nothing {
     if view.hand.size == 1 { leveled[at].gain == plans[at].gain }
   } by {
     leveling_keeps_whole_points(leveled[at], plans[at], plans)
+  }
+
+  prove every plan in leveled {
+    plan.strands_partner == partner_showed_lack(view, plan.phrase, plan.phrase.sounded + 1)
+      and (not plan.strands_partner or plan.outlook.chance() == 0.0)
   }
 
   Decision { view, plans: ranked(leveled) }

@@ -1,10 +1,7 @@
 # Notes
 
 ## Open questions about the spec
-- What should happen if I say no to a note that I would still hold after the move? The ticket
-  doesn't say, but counting it as shown would break rule 6. So the whole line is refused, with "You
-  would still have a 5.", and I choose again. The move could instead be made without the `no`, but
-  then a slip of the finger couldn't be put right. Bluffing would need rule 6 to change.
+None.
 
 ## Rules that must always hold
 1. I only ever hold notes from my own half of the scale.
@@ -62,6 +59,9 @@
   can't be finished either, but isn't rated as dropped for that.
 - A note that's ruled out only by counting the cards isn't shown, so it changes nothing in the
   table, in what fades, or in which play comes last.
+- A tune that calls the player themselves is rated as held, even if they lack the note.
+- Nobody has to finish a tune just because another player has one card left.
+- An exact half may be rounded either way, and a rating of ten or more may widen its row.
 - A last card is rated at the points of the tune that it finishes, or +0.0, without the 3 for going
   out.
 - Plays are listed by rating, and equal ones in the table's order. Ratings that are less than a

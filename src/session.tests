@@ -858,6 +858,7 @@ test "a refused or unknown no changes nothing" {
       "Your notes are 1, 3, 5 and 7.",
     ),
     (["i no 1", "n no 1"], "You would still have a 1."),
+    (["i no 3"], "You would still have a 3."),
     (["no 7", "i no", "i no x", "i no -", "i no 7 7", "i 7", "hint no 7", "q no 7"], unknown),
   ]
 

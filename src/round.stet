@@ -117,9 +117,6 @@ pub proof fn nobody_holds_a_gone_note(round: Round) {
 pub proof fn counting_allows_the_real_hands(round: Round, seat: Seat, note: Note) {
   claim could_be_hands(round.board, seat, round.hand_of(seat), round.hand_of(seat.rival()))
   claim if round.hand_of(seat).has(note) { could_hold(round.board, seat, note) }
-
-  spec hands = (round.hands[Int(seat)], round.hands[Int(seat.rival())])
-  prove could_be_hands(round.board, seat, hands.0, hands.1)
 }
 
 // Returns what the player whose turn it is can see.

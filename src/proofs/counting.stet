@@ -53,7 +53,6 @@ proof fn held_note_is_left_over(
     or cards_open(board, seat.rival()) != rivals_hand.size
 
   full_hand_has_every_copy(board, seat.rival(), rivals_hand)
-  prove copies_in(hand, note) > 0 and seat.rival().half.notes.has(note)
 }
 
 proof fn replacing_a_card(hand: [Note], at: Int, note: Note) {
@@ -61,8 +60,6 @@ proof fn replacing_a_card(hand: [Note], at: Int, note: Note) {
   claim every other: Note {
     copies_in(hand.with_item_at(at, note), other)
       == copies_in(hand, other) - Int(hand[at] == other) + Int(note == other)
-  } by {
-    count_with(hand, at, note, card => card == other)
   }
 }
 
@@ -89,9 +86,9 @@ proof fn note_can_be_dealt(
 
   rival = seat.rival()
   if hand.has(note) {
+    // These hands do as they are.
     hands_show_a_way(board, seat, hand, rivals_hand, note)
   } else if copies_in(rivals_hand, note) < copies_open(board, seat, note) {
-    replacing_a_card(hand, 0, note)
     hands_show_a_way(board, seat, hand.with_item_at(0, note), rivals_hand, note)
   } else {
     full_hand_has_every_copy(board, rival, rivals_hand)

@@ -1,16 +1,8 @@
 import ./phrase { Move }
-import ./tunes { Tune }
-
-const book: List<Tune> = [:ember, :dawn, :orchid, :alpaca, :puma, :bells, :llama, :kantu, :moonrise]
-
-fn after(moves: [Move]) -> Board {
-  var board = Board.new(:you, book)
-  for move in moves { board.apply(move, book) }
-  board
-}
+import ./testing/positions { board_after, short_book }
 
 test "the table marks each next note, and the tunes that can be played" {
-  board = after([:play(:ember), :play(:orchid), :play(:ember), :play(:puma)])
+  board = board_after([:play(:ember), :play(:orchid), :play(:ember), :play(:puma)])
   view = View { hand: [1, 1, 3, 3, 3, 5, 7, 7, 7], board }
   expect table_lines(view) == [
     "  e) Ember      3  2 [1]          3 pts  ours, and it calls you",
@@ -30,7 +22,7 @@ test "the table marks each next note, and the tunes that can be played" {
 }
 
 test "the prompt fits the number of choices" {
-  board = after([])
+  board = board_after([])
   expect prompt(View { hand: [7], board }) == "You can't play. Press Enter to pass."
   expect prompt(View { hand: [1], board }) == "Your only play is Dawn. Press Enter to play it."
   expect prompt(View { hand: [1, 3, 5], board }) == "Which tune: e, d or o?"
@@ -38,9 +30,9 @@ test "the prompt fits the number of choices" {
 
 test "a stumble and a takeover are told" {
   moves: List<Move> = [:play(:ember), :play(:orchid), :play(:ember), :play(:orchid), :pass]
-  expect turn_lines(after(moves))
+  expect turn_lines(board_after(moves))
     == ["You passed.", "  A stumble! Anyone may pick up Ember.", "  That shows you have no 1."]
-  expect turn_lines(after(moves + [Move.play(:ember)])) == [
+  expect turn_lines(board_after(moves + [Move.play(:ember)])) == [
     "Killa took over Ember with a 1.",
     "  Finished! That's 3 points to Killa and Wayra.",
     "  A stumble! Anyone may pick up Orchid.",
@@ -49,7 +41,7 @@ test "a stumble and a takeover are told" {
 }
 
 test "faded tunes are told, and so is the end of the book" {
-  expect turn_lines(after([:pass, :pass])) == [
+  expect turn_lines(board_after([:pass, :pass])) == [
     "Killa passed.",
     "  That shows Killa has no 1, 3 or 5.",
     "  Ember faded, as nobody has a 3.",
@@ -57,20 +49,21 @@ test "faded tunes are told, and so is the end of the book" {
     "  Orchid faded, as nobody has a 5.",
     "  Turned up: Kantu.",
   ]
-  expect turn_lines(after(List.filled(8, Move.pass))).last() == "No tunes are left."
+  expect turn_lines(board_after(List.filled(8, Move.pass))).last() == "No tunes are left."
 }
 
 test "turns are told the same together as one at a time" {
   stumbles: List<Move> = [:play(:ember), :play(:orchid), :play(:ember), :play(:orchid), :pass]
   moves = each(stumbles, List.filled(8, Move.pass))
   told = each(0..=moves.size)
-  one_at_a_time = List.filled_by(moves.size, last => turn_lines(after(moves[..last + 1])))
-  expect untold_turn_lines(after(moves), told) == one_at_a_time[told..].flat_map(lines => lines)
+  one_at_a_time = List.filled_by(moves.size, last => turn_lines(board_after(moves[..last + 1])))
+  expect untold_turn_lines(board_after(moves), told)
+    == one_at_a_time[told..].flat_map(lines => lines)
 }
 
 test "a denial is told after what the move shows, and before what fades" {
-  var board = after([:play(:ember), :pass, :play(:alpaca), :play(:bells)])
-  board.apply(:pass, book, denied: 3)
+  var board = board_after([:play(:ember), :pass, :play(:alpaca), :play(:bells)])
+  board.apply(:pass, short_book, denied: 3)
   expect turn_lines(board) == [
     "You passed.",
     "  That shows you have no 1 or 5.",

@@ -1,19 +1,14 @@
 import random
 import ./phrase { Move }
 import ./round { Round }
+import ./testing/positions { board_after, view_after }
 import ./tunes { Tune }
-
-fn view_after(leader: Seat, book: [Tune], moves: [Move], hand: [Note]) -> View {
-  var board = Board.new(leader, book)
-  for move in moves { board.apply(move, book) }
-  View { hand, board }
-}
 
 expect [combinations(6, 0), combinations(6, 2), combinations(24, 10), combinations(2, 3)]
   == [1, 15, 1_961_256, 0]
 
 test "at the deal, the odds are those of drawing ten cards from the unseen ones" {
-  view = view_after(:you, [:ember], [], [1, 1, 1, 1, 1, 1, 3, 3, 3, 5])
+  view = view_after([], [1, 1, 1, 1, 1, 1, 3, 3, 3, 5], [:ember])
 
   // Inti misses all six 2s in C(18, 10) of C(24, 10) deals.
   expect Guess.new(view, :inti).chance_of([2]) == F64(1_961_256 - 43_758) / 1_961_256.0
@@ -26,7 +21,7 @@ test "at the deal, the odds are those of drawing ten cards from the unseen ones"
 }
 
 test "a note that one player lacks is likelier to be in their rival's hand" {
-  view = view_after(:you, [:ember, :puma], [:pass, :play(:ember)], [2, 2, 2, 4, 4, 4, 6, 6, 8, 8])
+  view = view_after([:pass, :play(:ember)], [2, 2, 2, 4, 4, 4, 6, 6, 8, 8], [:ember, :puma])
   expect Guess.new(view, :you).chance_of([3]) == 0.0
 
   // Five 3s are left, and only four odd cards weren't dealt.
@@ -36,18 +31,18 @@ test "a note that one player lacks is likelier to be in their rival's hand" {
 test "beginning a tune hints at its later notes, until they're played" {
   book: List<Tune> = [:ember, :dawn]
   hand: List<Note> = [2, 2, 2, 4, 4, 4, 6, 6, 8, 8]
-  view = view_after(:you, book, [:play(:ember), :play(:dawn)], hand)
+  view = view_after([:play(:ember), :play(:dawn)], hand, book)
   expect hinted_notes(view.board, :you) == [1]
 
   // One 1 and one 3 have been played, so only the hint tells them apart.
   expect Guess.new(view, :you).chance_of([1]) > Guess.new(view, :you).chance_of([3])
 
   moves: List<Move> = [:play(:ember), :play(:dawn), :play(:ember), :play(:dawn), :play(:ember)]
-  expect hinted_notes(view_after(:you, book, moves, []).board, :you) == []
+  expect hinted_notes(board_after(moves, book), :you) == []
 }
 
 test "a hint ends when the phrase is dropped" {
-  view = view_after(:you, [:ember, :dawn], [:play(:ember), :play(:dawn), :pass], [])
+  view = view_after([:play(:ember), :play(:dawn), :pass], [], [:ember, :dawn])
   expect hinted_notes(view.board, :you) == []
   expect hinted_notes(view.board, :killa) == [3]
 }

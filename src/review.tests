@@ -3,13 +3,7 @@ import ./deals { is_held_in_some_deal }
 import ./phrase { Move }
 import ./round { Round }
 import ./scale { Note }
-import ./strategy { decide }
-
-fn inti_decides(book: [Tune], moves: [Move], hand: [Note]) -> Decision {
-  var board = Board.new(:you, book)
-  for move in moves { board.apply(move, book) }
-  decide(View { hand, board })
-}
+import ./testing/positions { inti_decides }
 
 // Inti's review needs only the board and the decisions.
 fn record_of(board: Board, decisions: [Decision]) -> Record {
@@ -29,7 +23,7 @@ expect find_costliest([1.0, 1.0 + 2e-9]) == 1
 
 test "the review gives the evidence, every play that was weighed, and the choice" {
   book: List<Tune> = [:ember, :valley, :puma]
-  decision = inti_decides(book, [:pass, :play(:ember)], [2, 2, 2, 4, 4, 6, 6, 6, 8, 8])
+  decision = inti_decides([:pass, :play(:ember)], [2, 2, 2, 4, 4, 6, 6, 6, 8, 8], book)
   var board = copy decision.view.board
   board.apply(decision.move(), book)
   expect review_lines(2, record_of(board, [decision])) == [
@@ -65,14 +59,14 @@ test "the review says when a better-rated play was turned down for your sake" {
 test "nothing is turned down for your sake if every play is a dead end" {
   // Inti can't finish Snowmelt or Valley. Snowmelt doesn't call you for a 3, but risks more points.
   book: List<Tune> = [:ember, :valley, :snowmelt]
-  decision = inti_decides(book, [:pass, :play(:ember)], [2, 2, 2, 2, 2, 2, 6, 6, 8, 8])
+  decision = inti_decides([:pass, :play(:ember)], [2, 2, 2, 2, 2, 2, 6, 6, 8, 8], book)
   expect decision.move() == :play(:valley)
   expect reason(decision) == "it was worth the most"
 }
 
 test "the review tells what your choice of tune showed, and what a play would drop" {
   book: List<Tune> = [:ember, :dawn, :puma]
-  called = inti_decides(book, [:play(:ember), :play(:dawn)], [4, 4, 4, 4, 6, 6, 6, 8, 8, 8])
+  called = inti_decides([:play(:ember), :play(:dawn)], [4, 4, 4, 4, 6, 6, 6, 8, 8, 8], book)
   expect workings(called)[0] == "  You hinted at 1, by choice of tune."
   expect workings(called).last() == "         and drops Ember"
   expect lack_line(Lack { seat: :you, note: 1, shown_by: :move(:play(:orchid)) })

@@ -2,14 +2,8 @@ import random { Rng }
 import ./board { Board, going_out_bonus }
 import ./deals { is_held_in_some_deal }
 import ./round { Round }
+import ./testing/positions { inti_decides }
 import ./tunes { Tune }
-
-// Inti's decision after you and Killa have each moved.
-fn inti_decides(book: [Tune], moves: [Move], hand: [Note]) -> Decision {
-  var board = Board.new(:you, book)
-  for move in moves { board.apply(move, book) }
-  decide(View { hand, board })
-}
 
 fn outlook_of(decision: Decision, tune: Tune) -> Outlook? {
   decision.plans.first_where(plan => plan.phrase.tune == tune)?.outlook
@@ -18,7 +12,7 @@ fn outlook_of(decision: Decision, tune: Tune) -> Outlook? {
 test "a tune that needs a note you passed on is not counted on" {
   // Your pass shows that you lack 3. Valley is 6 3 2 1, Snowmelt is 8 6 3 4 5, and Puma is 6 7 8.
   book: List<Tune> = [:ember, :valley, :snowmelt, :puma]
-  decision = inti_decides(book, [:pass, :play(:ember)], [2, 2, 2, 4, 4, 6, 6, 6, 8, 8])
+  decision = inti_decides([:pass, :play(:ember)], [2, 2, 2, 4, 4, 6, 6, 6, 8, 8], book)
   expect decision.move() == :play(:puma)
   expect outlook_of(decision, :puma) is some(:counts_on([7], _))
   expect outlook_of(decision, :snowmelt) == Outlook.partner_lacks(3)
@@ -27,14 +21,14 @@ test "a tune that needs a note you passed on is not counted on" {
 }
 
 test "with no other play, the partner sheds a card without counting on you" {
-  decision = inti_decides([:ember, :valley], [:pass, :play(:ember)], [2, 2, 2, 4, 4, 6, 6, 6, 8, 8])
+  decision = inti_decides([:pass, :play(:ember)], [2, 2, 2, 4, 4, 6, 6, 6, 8, 8], [:ember, :valley])
   expect decision.move() == :play(:valley)
   expect outlook_of(decision, :valley) == Outlook.partner_lacks(3)
 }
 
 test "the partner prefers a tune whose own notes it holds" {
   book: List<Tune> = [:ember, :puma, :valley]
-  decision = inti_decides(book, [:pass, :play(:ember)], [4, 4, 4, 4, 4, 6, 6, 6, 6, 6])
+  decision = inti_decides([:pass, :play(:ember)], [4, 4, 4, 4, 4, 6, 6, 6, 6, 6], book)
   expect outlook_of(decision, :puma) == Outlook.player_lacks(8)
 
   var board = Board.new(:inti, book)
@@ -46,8 +40,8 @@ test "a second call is worth less, since you can answer only one" {
   // Island calls you again after your 1, and Ember doesn't after your 3.
   book: List<Tune> = [:island, :ember, :puma]
   hand: List<Note> = [4, 4, 4, 4, 6, 6, 6, 8, 8, 8]
-  second_call = inti_decides(book, [:play(:island), :play(:ember)], hand).plans[0]
-  only_call = inti_decides(book, [:play(:ember), :play(:island)], hand).plans[0]
+  second_call = inti_decides([:play(:island), :play(:ember)], hand, book).plans[0]
+  only_call = inti_decides([:play(:ember), :play(:island)], hand, book).plans[0]
   expect second_call.phrase.tune == :puma and only_call.phrase.tune == :puma
   expect second_call.gain < 0.0 < only_call.gain
 }

@@ -1,11 +1,4 @@
-// These open on 3, 1, 5, 2, 6 and 8.
-const book: List<Tune> = [:ember, :dawn, :orchid, :alpaca, :puma, :bells]
-
-fn view_after(moves: [Move], hand: [Note]) -> View {
-  var board = Board.new(:you, book)
-  for move in moves { board.apply(move, book) }
-  View { hand, board }
-}
+import ./testing/positions { view_after }
 
 test "a play needs a face-up tune whose next note is in hand" {
   view = view_after([], [1, 3])

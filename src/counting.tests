@@ -1,16 +1,12 @@
-import random
-import ./deals { is_held_in_some_deal }
 import ./inference { Guess }
-import ./phrase { Move }
-import ./round { Round }
+import ./testing/counting_model { is_held_in_some_deal }
+import ./testing/random_play { each_position }
 
 test "a partner has a chance of just the notes that some deal would give them" {
   set_time_limit(120s)
   var counted_out = 0
   for seed in 0..100 {
-    var rng = random.new(seed)
-    var round = Round.deal(Seat.all[seed % 4], edit rng)
-    while not round.board.is_over() {
+    each_position(seed, Seat.all[seed % 4], round => {
       view = round.view()
       partner = view.seat().partner()
       guess = Guess.new(view, partner)
@@ -24,9 +20,7 @@ test "a partner has a chance of just the notes that some deal would give them" {
           counted_out += 1
         }
       }
-
-      round.play(rng.choice(view.playable()).map(phrase => Move.play(phrase.tune)) else Move.pass)
-    }
+    })
   }
 
   // Some notes were ruled out only by the size of the rival's hand.

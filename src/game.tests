@@ -1,12 +1,11 @@
+import ./testing/random_play { random_move }
+
 // Plays your seat by this stream of random choices, and calls `inspect` after each step.
 fn play_through(seed: Int, choices: Int, inspect: fn(Game)) -> Game {
   var game = Game.new(seed), rng = random.stream(seed, choices)
   loop {
     match game.stage() {
-      :your_turn => {
-        choice = rng.choice(game.your_view().playable())
-        game.play_yours(choice.map(phrase => Move.play(phrase.tune)) else Move.pass)
-      }
+      :your_turn => game.play_yours(random_move(game.your_view(), edit rng))
       :computer_turn => game.play_computer()
       :between_rounds => game.deal_next_round()
       :finished => return game

@@ -1,7 +1,6 @@
-import random
 import ./phrase { Move }
-import ./round { Round }
 import ./testing/positions { board_after, view_after }
+import ./testing/random_play { each_position }
 import ./tunes { Tune }
 
 expect [combinations(6, 0), combinations(6, 2), combinations(24, 10), combinations(2, 3)]
@@ -48,16 +47,11 @@ test "a hint ends when the phrase is dropped" {
 }
 
 test "no guess rules out a real hand, or allows a note that was shown missing" (seed: Int) {
-  var rng = random.new(seed)
-  var round = Round.deal(:you, edit rng)
-  while not round.board.is_over() {
-    view = round.view()
-    move = rng.choice(view.playable()).map(phrase => Move.play(phrase.tune)) else Move.pass
-    round.play(move)
-    if round.board.is_over() { break }
-
+  var views = List<View>()
+  each_position(seed, :you, round => views.push(round.view()))
+  for at in 1..views.size {
     // The next player's view shows the hand that this one has just been guessing at.
-    next = round.view()
+    (view, next) = (views[at - 1], views[at])
     guess = Guess.new(view, next.seat())
     expect guess.chance_of(next.hand) > 0.0
     for lack in view.board.lacks {

@@ -1,9 +1,6 @@
-import random
-import ./deals { is_held_in_some_deal }
-import ./phrase { Move }
-import ./round { Round }
-import ./scale { Note }
+import ./testing/counting_model { is_held_in_some_deal }
 import ./testing/positions { inti_decides }
+import ./testing/random_play { play_round, random_denial, random_move }
 
 // Inti's review needs only the board and the decisions.
 fn record_of(board: Board, decisions: [Decision]) -> Record {
@@ -103,10 +100,8 @@ fn hints_in(lines: [Text]) -> List<Text> { lines.filter(line => line.contains("h
 test "the hint and the review name just the hinted notes that could be held at that turn" {
   set_time_limit(120s)
   for seed in 0..300 {
-    var rng = random.new(seed)
-    var round = Round.deal(Seat.all[seed % 4], edit rng)
     var decisions = List<Decision>(), reviewed = List<Text>()
-    while not round.board.is_over() {
+    ended = play_round(seed, Seat.all[seed % 4], (edit round, edit rng) => {
       view = round.view()
 
       // Neither of them gives any inferences for a pass.
@@ -122,10 +117,10 @@ test "the hint and the review name just the hinted notes that could be held at t
         reviewed.append(hints)
       }
 
-      round.play(rng.choice(view.playable()).map(phrase => Move.play(phrase.tune)) else Move.pass)
-    }
+      round.play(random_move(view, edit rng))
+    })
 
-    expect hints_in(review_lines(1, record_of(round.board, decisions))) == reviewed
+    expect hints_in(review_lines(1, record_of(ended.board, decisions))) == reviewed
   }
 }
 
@@ -151,12 +146,10 @@ test "every reason that the review prints is true, and each kind of reason comes
   set_time_limit(120s)
   var printed = Set<Text>()
   for seed in 0..300 {
-    var rng = random.new(seed)
-    var round = Round.deal(Seat.all[seed % 4], edit rng)
     var decisions = List<Decision>()
-    while not round.board.is_over() {
+    ended = play_round(seed, Seat.all[seed % 4], (edit round, edit rng) => {
       view = round.view()
-      var move = rng.choice(view.playable()).map(phrase => Move.play(phrase.tune)) else Move.pass
+      var move = random_move(view, edit rng)
       if view.seat() == :inti {
         decision = decide(view)
         move = decision.move()
@@ -164,11 +157,10 @@ test "every reason that the review prints is true, and each kind of reason comes
       }
 
       // Saying no whenever you may gives Inti more calls to avoid.
-      deniable = Seat.you.half.notes.filter(note => view.turn_refusal(move, note) is none)
-      round.play(move, if view.seat() == :you { rng.choice(deniable) } else { none })
-    }
+      round.play(move, if view.seat() == :you { random_denial(view, move, edit rng) } else { none })
+    })
 
-    lines = review_lines(1, record_of(round.board, decisions))
+    lines = review_lines(1, record_of(ended.board, decisions))
     reasons = lines.filter_map(line => "{(try line.cut_text(", as ").1).trim_suffix(".")}")
     expect reasons.size == decisions.size
     for at, given in reasons { expect true_reasons(decisions[at]).has(given) }

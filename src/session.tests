@@ -1,5 +1,5 @@
 import random
-import ./scale { Seat }
+import ./testing/random_play { random_denial, random_move }
 
 expect parse("  Ember ") == :move(:play(:ember), none)
 expect parse("E") == :move(:play(:ember), none)
@@ -231,7 +231,7 @@ test "two deals that look alike to you get the same replies, until a move differ
       expect reply_to(edit a, line) == reply_to(edit b, line)
     }
 
-    line = if move is :play(tune) { tune.name } else { "pass" }
+    line = word_for(move)
     expect (reply_to(edit a, line) == reply_to(edit b, line)) == (turn < turns)
   }
 
@@ -478,13 +478,12 @@ test "review me repeats what the hint said at each choice, in every round" (seed
     var expected = List<Text>(), turn = 0
     while session.game.stage() == :your_turn {
       turn += 1
-      playable = session.game.your_view().playable()
-      if playable.size > 1 {
+      if session.game.your_view().playable().size > 1 {
         hint = reply_to(edit session, "hint")
         expected.append(["Turn {turn}"] + hint[1..hint.size - 2])
       }
 
-      session.respond(rng.choice(playable)?.tune.name else "pass")
+      session.respond(random_line(session.game, you_say_no: false, edit rng))
     }
 
     shown = reply_to(edit session, "review me").filter_map(line => {
@@ -704,17 +703,18 @@ test "an earlier round can be practiced after the game, which keeps its winner" 
   expect reply_to(edit session, "") == ["Thanks for playing."]
 }
 
-fn random_move(game: Game, edit rng: random.Rng) -> Str {
-  rng.choice(game.your_view().playable())?.tune.name else "pass"
+// Returns what you would type to make this move.
+fn word_for(move: Move) -> Str {
+  if move is :play(tune) { tune.name } else { "pass" }
 }
 
 // Returns a legal move, with a true no if one is wanted and there is one.
 fn random_line(game: Game, you_say_no: Bool, edit rng: random.Rng) -> Text {
-  word = random_move(game, edit rng)
+  view = game.your_view()
+  move = random_move(view, edit rng)
+  word = word_for(move)
   if not you_say_no { return word }
-  move = parse_move(word) else panic("a random move can be typed")
-  deniable = Seat.you.half.notes.filter(note => game.your_view().turn_refusal(move, note) is none)
-  "{word} no {rng.choice(deniable) else return word}"
+  "{word} no {random_denial(view, move, edit rng) else return word}"
 }
 
 // Retries a few rounds with random moves. Each is finished, or left for the next, or left by back.
@@ -736,9 +736,9 @@ test "a game with practice gets the same replies as one without" (seed: Int) {
   set_time_limit(120s)
   var plain = Session.new(seed), practiced = Session.new(seed), rng = random.stream(seed, 1)
   while not plain.has_ended {
-    var lines: List<Str> = []
+    var lines = List<Text>()
     if plain.game.stage() == :your_turn {
-      lines = [random_move(plain.game, edit rng)]
+      lines = [random_line(plain.game, you_say_no: false, edit rng)]
     } else {
       practice_at_random(edit practiced, edit rng)
       lines = ["table", "review", "review me", "review 1", "back", ""]

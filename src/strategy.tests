@@ -1,8 +1,9 @@
 import random { Rng }
 import ./board { Board, going_out_bonus }
-import ./deals { is_held_in_some_deal }
 import ./round { Round }
+import ./testing/counting_model { is_held_in_some_deal }
 import ./testing/positions { inti_decides }
+import ./testing/random_play { each_position, random_move }
 import ./tunes { Tune }
 
 fn outlook_of(decision: Decision, tune: Tune) -> Outlook? {
@@ -51,8 +52,8 @@ fn lead_over_random_rivals(leader: Seat, edit rng: Rng) -> Int {
   var round = Round.deal(leader, edit rng)
   while not round.board.is_over() {
     view = round.view()
-    random_move = rng.choice(view.playable()).map(phrase => Move.play(phrase.tune)) else Move.pass
-    round.play(if view.seat().pair == :us { decide(view).move() } else { random_move })
+    at_random = random_move(view, edit rng)
+    round.play(if view.seat().pair == :us { decide(view).move() } else { at_random })
   }
 
   round.board.score(:us) - round.board.score(:them)
@@ -67,17 +68,6 @@ test "the strategy wins at least four games in five against random play" {
   }
 
   expect wins >= 20
-}
-
-// Calls `inspect` before each turn of a round of random moves.
-fn each_position(seed: Int, leader: Seat, inspect: fn(Round)) {
-  var rng = random.new(seed)
-  var round = Round.deal(leader, edit rng)
-  while not round.board.is_over() {
-    inspect(round)
-    choice = rng.choice(round.view().playable())
-    round.play(choice.map(phrase => Move.play(phrase.tune)) else Move.pass)
-  }
 }
 
 // Makes a move that goes out, and returns what it adds to the player's score beside the bonus.

@@ -1,6 +1,7 @@
-// A slow, plain way to tell what a player can have, for tests to check the game against.
-import ./board { Board }
-import ./scale { Note, Seat }
+// The slow model of counting.stet: a plain way to tell what a player can have, for tests to check
+// the game against. It must call none of the code that it checks.
+import ../board { Board }
+import ../scale { Note, Seat }
 
 // Tries every way to share out the unplayed cards of the player's half, until they get this note.
 pub fn is_held_in_some_deal(board: Board, seat: Seat, note: Note) -> Bool {

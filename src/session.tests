@@ -1,5 +1,11 @@
 import random
-import ./testing/random_play { random_denial, random_move }
+import ./testing/typing {
+  finish_round, last_reply, next_round_prompt, random_line, reply_to, session_after, turn_in,
+  word_for,
+}
+
+// This lets tests in other files see what a session keeps private.
+pub fn real_game(session: Session) -> read Game { session.game }
 
 expect parse("  Ember ") == :move(:play(:ember), none)
 expect parse("E") == :move(:play(:ember), none)
@@ -18,19 +24,6 @@ expect parse(" \t") == :proceed
 expect verdict(0) == "The game is a draw."
 expect verdict(1) == "You and Inti win by 1 point!"
 expect verdict(-4) == "Killa and Wayra win by 4 points!"
-
-fn reply_to(edit session: Session, line: Str) -> List<Text> {
-  _ = session.take_output()
-  session.respond(line)
-  session.take_output()
-}
-
-// Plays your first legal move each turn, until the round is over.
-fn finish_round(edit session: Session) {
-  while session.game.stage() == :your_turn {
-    session.respond(session.game.your_view().playable().first()?.tune.name else "pass")
-  }
-}
 
 test "a refused move is explained, and the question is asked again" {
   var session = Session.new(7)
@@ -128,19 +121,6 @@ test "any line gets an answer" (seed: Int, lines: List<Text>) {
   }
 }
 
-fn session_after(seed: Int, input: Str) -> Session {
-  var session = Session.new(seed)
-  for line in input.lines() { session.respond(line) }
-  session
-}
-
-// Types each line of `input` in a new game, and returns the reply to the last.
-fn last_reply(seed: Int, input: Str) -> List<Text> {
-  var session = Session.new(seed), reply = List<Text>()
-  for line in input.lines() { reply = reply_to(edit session, line) }
-  reply
-}
-
 test "the hint spends your last card on the tune that it finishes" {
   input = "i\ni\nr\nr\ng\nx\nl\nm\nm\nhint"
   expect last_reply(826, input)[2..] == [
@@ -192,8 +172,8 @@ test "any other dead end is given ahead of going out, and equal plays keep the t
 
 test "Inti saves your last card for a tune that it would finish" {
   review = last_reply(3, "r\n\n\n\n\n\n\nj\ni\n\nreview")
-  turn = review[(review.find("Turn 9. Inti held 4 6.") else panic("no such turn"))..]
-  expect turn[3..6] == [
+  turn = turn_in(review, "Turn 9. Inti held 4 6.")
+  expect turn[2..5] == [
     "  +0.9 Snowmelt   8  6  3 [4] 5     counts on your 5 (65%)",
     "         and drops Island",
     "  -1.2 Island     1  3 [6] 5  4     dead end: you would go out first",
@@ -284,8 +264,8 @@ test "the hint keeps the table's order for equal plays, on the first turn" {
 
 test "the review doesn't say that one of two equal plays was worth the most" {
   review = last_reply(61, "z\n\n\n\n\n\n\n\n\n\nreview")
-  turn = review[(review.find("Turn 4. Inti held 2 2 2 4 4 4 8.") else panic("no such turn"))..]
-  expect turn[2..6] == [
+  turn = turn_in(review, "Turn 4. Inti held 2 2 2 4 4 4 8.")
+  expect turn[1..5] == [
     "  +3.7 Llama      1 [2] 1           counts on your 1 (91%)",
     "         and drops Ember",
     "  +3.7 Ember      3 [2] 1           counts on your 1 (91%)",
@@ -295,8 +275,8 @@ test "the review doesn't say that one of two equal plays was worth the most" {
 
 test "the review doesn't say that a play was worth the most, if a call for a shown lack ties it" {
   review = last_reply(1908, "f\n\n\n\n\n\n\n\n\n\nreview")
-  turn = review[(review.find("Turn 6. Inti held 4 6 6 6 8.") else panic("no such turn"))..]
-  expect turn[2..6] == [
+  turn = turn_in(review, "Turn 6. Inti held 4 6 6 6 8.")
+  expect turn[1..5] == [
     "  -0.2 Journey   [4] 1  2  3  6  5  dead end: Inti would be a 2 short",
     "  -0.2 Condor     2  5  6 [8] 7  6  dead end: you showed no 7",
     "  -0.7 Moonrise  [4] 5  7  8        dead end: you showed no 7",
@@ -534,8 +514,6 @@ test "review me names the turn that cost the most" {
   ]
 }
 
-const next_round_prompt = "Type review, review me or retry, or press Enter for the next round."
-
 test "practice starts at the turn that you name, and ends beside the real round's points" {
   var session = session_after(0, "f\n\n\nr\n\n\n\n\no\n\n")
   table = reply_to(edit session, "table")
@@ -701,20 +679,6 @@ test "an earlier round can be practiced after the game, which keeps its winner" 
   ]
 
   expect reply_to(edit session, "") == ["Thanks for playing."]
-}
-
-// Returns what you would type to make this move.
-fn word_for(move: Move) -> Str {
-  if move is :play(tune) { tune.name } else { "pass" }
-}
-
-// Returns a legal move, with a true no if one is wanted and there is one.
-fn random_line(game: Game, you_say_no: Bool, edit rng: random.Rng) -> Text {
-  view = game.your_view()
-  move = random_move(view, edit rng)
-  word = word_for(move)
-  if not you_say_no { return word }
-  "{word} no {random_denial(view, move, edit rng) else return word}"
 }
 
 // Retries a few rounds with random moves. Each is finished, or left for the next, or left by back.
@@ -920,12 +884,6 @@ test "practice keeps only the noes from before its turn, and takes new ones" {
   expect session.game.records == real
 }
 
-// Returns what a review says under this heading, up to the next blank line.
-fn turn_in(review: [Text], heading: Str) -> List<Text> {
-  rest = review[(review.find(heading) else panic("no such turn")) + 1..]
-  copy rest[..rest.find("") else panic("a blank line ends each turn")]
-}
-
 test "Inti begins the better of two dead ends, though it calls for a note that you lack" {
   expect last_reply(1704, "d\nd\npass\nw").has("Inti began Bells with an 8.")
 
@@ -972,13 +930,8 @@ test "Inti expects no answer when counting the cards shows that you can't have t
   ]
 }
 
-test "the hint expects no answer when counting the cards shows that Inti can't have the note" {
+test "a note that Wayra must hold all of isn't one that Inti hinted at, or that it can answer" {
   // Wayra has to hold both of the 6s that are left.
-  expect last_reply(19629, "t\nt\nt\nt\nx\nx\nc\nl\npass\nhint")
-    .has("  -5.1 Condor     2  5  6  8 [7] 6  dead end: Inti can't have all it needs")
-}
-
-test "the hint doesn't say that Inti hinted at a note that Wayra must hold all of" {
   expect last_reply(19629, "t\nt\nt\nt\nx\nx\nc\nl\npass\nhint")[1..] == [
     "  Inti showed no 2, by passing.",
     "  -5.1 Condor     2  5  6  8 [7] 6  dead end: Inti can't have all it needs",

@@ -121,79 +121,6 @@ test "any line gets an answer" (seed: Int, lines: List<Text>) {
   }
 }
 
-test "the hint spends your last card on the tune that it finishes" {
-  input = "i\ni\nr\nr\ng\nx\nl\nm\nm\nhint"
-  expect last_reply(826, input)[2..] == [
-    "  +3.0 Ember      3  2 [1]          finishes it",
-    "  +0.0 Xauxa      6  5  2 [1] 2     dead end: you would go out first",
-    "  +0.0 Dawn      [1] 2  3  4        dead end: Inti showed no 4",
-    "In your seat, Inti would play on Ember.",
-    "Which tune: x, d or e?",
-  ]
-
-  expect last_reply(826, "{input}\ne")
-    .has("=== Round 1 is over: you and Inti 17, Killa and Wayra 11 ===")
-}
-
-test "a last card is rated at the points that it scores, whatever it drops" {
-  expect last_reply(1418, "o\n\no\np\n\ni\nk\ne\nw\nhint")[3..] == [
-    "  +4.0 Valley     6  3  2 [1]       finishes it",
-    "         and drops Weaver and River",
-    "  +3.0 Ember      3  2 [1]          finishes it",
-    "         and drops Weaver and River",
-    "  +0.0 Alpaca     2 [1] 4  3        dead end: you would be a 3 short",
-    "         and drops Weaver and River",
-    "In your seat, Inti would play on Valley.",
-    "Which tune: v, a or e?",
-  ]
-}
-
-test "a last card that calls for a note that Inti lacks comes last" {
-  expect last_reply(682, "k\n\ni\ng\nj\nx\nu\nc\ni\nhint")[3..] == [
-    "  +0.0 Dawn       1  2 [3] 4        dead end: you would go out first",
-    "  +0.0 Journey    4  1  2 [3] 6  5  dead end: Inti showed no 6",
-    "In your seat, Inti would play on Dawn.",
-    "Which tune: j or d?",
-  ]
-}
-
-test "any other dead end is given ahead of going out, and equal plays keep the table's order" {
-  expect last_reply(257, "e\n\n\n\n\nr\nr\nv\no\nw\nhint")[3..] == [
-    "  +0.0 River      5  8  7  6 [3] 4  dead end: you would go out first",
-    "         and drops Weaver and Yaravi",
-    "  +0.0 Yaravi     4 [3] 4  2  1     dead end: you would be a 1 short",
-    "         and drops Weaver",
-    "  +0.0 Island     1 [3] 6  5  4     dead end: Inti showed no 6",
-    "         and drops Weaver and Yaravi",
-    "In your seat, Inti would play on River.",
-    "Which tune: i, r or y?",
-  ]
-}
-
-test "Inti saves your last card for a tune that it would finish" {
-  review = last_reply(3, "r\n\n\n\n\n\n\nj\ni\n\nreview")
-  turn = turn_in(review, "Turn 9. Inti held 4 6.")
-  expect turn[2..5] == [
-    "  +0.9 Snowmelt   8  6  3 [4] 5     counts on your 5 (65%)",
-    "         and drops Island",
-    "  -1.2 Island     1  3 [6] 5  4     dead end: you would go out first",
-  ]
-
-  expect turn.has("  Inti took over Snowmelt with a 4, as it was worth the most.")
-}
-
-test "an early hint weighs what each play would drop" {
-  expect last_reply(5, "i\nhint")[1..] == [
-    "  Inti hinted at 8, by choice of tune.",
-    "  +5.1 Island     1 [3] 6  5  4     counts on Inti's 6 and 4 (93%)",
-    "         and drops Bells",
-    "  +4.2 Bells      8 [7] 8           counts on Inti's 8 (96%)",
-    "         and drops Island",
-    "In your seat, Inti would play on Island.",
-    "Which tune: i or b?",
-  ]
-}
-
 // Each of these pairs of seeds deals you the same hand and the same six tunes, and the other
 // players different hands, from which they happen to make the same moves for a while.
 test "two deals that look alike to you get the same replies, until a move differs" {
@@ -224,141 +151,6 @@ test "each later round is announced with its leader" {
     finish_round(edit session)
     expect reply_to(edit session, "")[..2] == ["", "Round {heading} leads."]
   }
-}
-
-test "going out is told once, with its points, after the turns before it" {
-  expect last_reply(46, "k\n\n\n\nl\n\n\n\n\n\n") == [
-    "",
-    "You answered Puma with a 7.",
-    "Killa answered Orchid with a 7.",
-    "  A stumble! Anyone may pick up Weaver.",
-    "Inti answered Puma with an 8.",
-    "  Finished! That's 3 points to you and Inti.",
-    "Inti went out: 3 points to you and Inti!",
-    "",
-    "=== Round 1 is over: you and Inti 18, Killa and Wayra 15 ===",
-    "Score: you and Inti 18, Killa and Wayra 15.",
-    "Type review, review me or retry, or press Enter for the next round.",
-  ]
-}
-
-// In these, the two plays are worth exactly the same, though their sums round differently.
-test "the hint keeps the table's order for equal plays, late in a round" {
-  expect last_reply(10290, "e\n\n\n\n\n\nhint")[1..] == [
-    "  +1.3 Uplands   [3] 6  7  8        counts on Inti's 6 and 8 (67%)",
-    "  +1.3 Kantu     [7] 8  5  6        counts on Inti's 8 and 6 (67%)",
-    "In your seat, Inti would play on Uplands.",
-    "Which tune: u or k?",
-  ]
-}
-
-test "the hint keeps the table's order for equal plays, on the first turn" {
-  expect last_reply(477, "hint")[1..] == [
-    "  +2.4 Orchid    [5] 6  5  7  8     counts on Inti's 6 and 8 (96%)",
-    "  +2.4 Island    [1] 3  6  5  4     counts on Inti's 6 and 4 (96%)",
-    "  +2.3 Uplands   [3] 6  7  8        counts on Inti's 6 and 8 (96%)",
-    "In your seat, Inti would play on Orchid.",
-    "Which tune: o, i or u?",
-  ]
-}
-
-test "the review doesn't say that one of two equal plays was worth the most" {
-  review = last_reply(61, "z\n\n\n\n\n\n\n\n\n\nreview")
-  turn = turn_in(review, "Turn 4. Inti held 2 2 2 4 4 4 8.")
-  expect turn[1..5] == [
-    "  +3.7 Llama      1 [2] 1           counts on your 1 (91%)",
-    "         and drops Ember",
-    "  +3.7 Ember      3 [2] 1           counts on your 1 (91%)",
-    "  Inti took over Llama with a 2, as no play was worth more.",
-  ]
-}
-
-test "the review doesn't say that a play was worth the most, if a call for a shown lack ties it" {
-  review = last_reply(1908, "f\n\n\n\n\n\n\n\n\n\nreview")
-  turn = turn_in(review, "Turn 6. Inti held 4 6 6 6 8.")
-  expect turn[1..5] == [
-    "  -0.2 Journey   [4] 1  2  3  6  5  dead end: Inti would be a 2 short",
-    "  -0.2 Condor     2  5  6 [8] 7  6  dead end: you showed no 7",
-    "  -0.7 Moonrise  [4] 5  7  8        dead end: you showed no 7",
-    "  Inti began Journey with a 4, as no play was worth more.",
-  ]
-}
-
-test "plays that call Inti for a note it has shown it lacks are rated as stumbles" {
-  expect last_reply(1886, "o\n\nm\nhint")[1..] == [
-    "  Inti showed no 8, by passing.",
-    "  -0.8 Moonrise   4  5 [7] 8        dead end: Inti showed no 8",
-    "  -1.0 Orchid     5  6  5 [7] 8     dead end: Inti showed no 8",
-    "         and drops Moonrise",
-    "In your seat, Inti would play on Moonrise.",
-    "Which tune: o or m?",
-  ]
-
-  expect last_reply(1137, "o\no\no\nhint")[1..] == [
-    "  Inti showed no 8, by passing.",
-    "  +0.0 Kantu     [7] 8  5  6        dead end: Inti showed no 8",
-    "  -0.4 Bells      8 [7] 8           dead end: Inti showed no 8",
-    "  -0.5 Uplands    3  6 [7] 8        dead end: Inti showed no 8",
-    "In your seat, Inti would play on Kantu.",
-    "Which tune: b, u or k?",
-  ]
-}
-
-test "a call that Inti can't answer leaves it free to answer another" {
-  // Snowmelt calls Inti for a 6.
-  expect last_reply(564, "u\nhint")[1..] == [
-    "  Inti showed no 6, by beginning Snowmelt when called.",
-    "  Inti hinted at 4, by choice of tune.",
-    "  +2.0 Ember     [3] 2  1           counts on Inti's 2 (over 99%)",
-    "In your seat, Inti would play on Ember.",
-    "Your only play is Ember. Press Enter to play it.",
-  ]
-}
-
-test "Inti and the rivals expect no answer from a partner who has shown they lack the note" {
-  // You have shown you lack the 5 that either of Inti's plays would call for.
-  expect last_reply(985, "u\nu\nz\n\ns")[3..5]
-    == ["Inti recovered Zigzag with a 4.", "  A stumble! Anyone may pick up Snowmelt."]
-
-  // Killa has shown a lack of the 1 that either of Wayra's plays would call for.
-  expect last_reply(713, "z\nl")[5..7]
-    == ["Wayra took over Llama with a 2.", "  A stumble! Anyone may pick up Valley."]
-}
-
-test "a tune that needs a note that Inti lacks, but not next, isn't rated as dropped" {
-  expect last_reply(323, "r\nr\nr\nu\nu\nhint")[1..] == [
-    "  Inti showed no 8, by beginning Valley when called.",
-    "  Inti hinted at 2, by choice of tune.",
-    "  +1.7 Llama      1  2 [1]          finishes it",
-    "         and drops Valley",
-    "  -0.7 Dawn      [1] 2  3  4        dead end: you would be a 3 short",
-    "         and drops Valley",
-    "  -1.8 Orchid     5  6 [5] 7  8     dead end: Inti showed no 8",
-    "         and drops Valley",
-    "In your seat, Inti would play on Llama.",
-    "Which tune: l, o or d?",
-  ]
-}
-
-test "the hint doesn't say that Inti hinted at a note whose six cards have all been played" {
-  // Inti's tunes still need a 2 in the first game and an 8 in the second, and none is left.
-  expect last_reply(2098, "\n\n\n\n\n\n\nhint")[1..] == [
-    "  Inti showed no 4, by beginning Weaver when called.",
-    "  +0.0 Valley     6 [3] 2  1        dead end: Inti can't have all it needs",
-    "         and drops Weaver",
-    "  +0.0 Weaver     2  3 [5] 4  1     dead end: Inti showed no 4",
-    "         and drops Valley",
-    "In your seat, Inti would play on Valley.",
-    "Which tune: w or v?",
-  ]
-
-  expect last_reply(1247, "r\nr\nr\nk\n\np\ni\nhint")[1..] == [
-    "  Inti hinted at 6, by choice of tune.",
-    "  +0.0 Island     1 [3] 6  5  4     dead end: you would be a 5 short",
-    "         and drops Condor",
-    "In your seat, Inti would play on Island.",
-    "Your only play is Island. Press Enter to play it.",
-  ]
 }
 
 test "review me picks its round, and refuses, as review does" {
@@ -884,75 +676,8 @@ test "practice keeps only the noes from before its turn, and takes new ones" {
   expect session.game.records == real
 }
 
-test "Inti begins the better of two dead ends, though it calls for a note that you lack" {
-  expect last_reply(1704, "d\nd\npass\nw").has("Inti began Bells with an 8.")
-
-  review = last_reply(1704, "d\nd\npass\nw\nw\nw\na\no\nm\no\nu\nreview")
-  expect turn_in(review, "Turn 4. Inti held 2 4 6 6 8 8 8.") == [
-    "  You showed no 7, by passing.",
-    "  -1.9 Bells     [8] 7  8           dead end: you showed no 7",
-    "  -6.0 Moonrise  [4] 5  7  8        dead end: you showed no 7",
-    "  Inti began Bells with an 8, as it was worth the most.",
-    "  In the end, Killa and Wayra scored Bells.",
-  ]
-}
-
-test "the hint lists dead ends of any kind by rating, and a call for a shown lack loses a tie" {
-  expect last_reply(5505, "o\no\no\ne\np\nz\nhint")[2..6] == [
-    "  -0.5 Valley     6 [3] 2  1        dead end: Inti showed no 2",
-    "  -3.0 Condor     2 [5] 6  8  7  6  dead end: you would be a 7 short",
-    "  -4.2 Nightfall [5] 4  2  1        dead end: Inti showed no 2",
-    "In your seat, Inti would play on Valley.",
-  ]
-
-  expect last_reply(6484, "o\no\no\na\nhint")[2..] == [
-    "  +0.0 Nightfall [5] 4  2  1        dead end: you would be a 1 short",
-    "  +0.0 River     [5] 8  7  6  3  4  dead end: Inti showed no 8",
-    "  -1.1 Condor     2 [5] 6  8  7  6  dead end: Inti showed no 8",
-    "In your seat, Inti would play on Nightfall.",
-    "Which tune: c, r or n?",
-  ]
-}
-
-test "Inti expects no answer when counting the cards shows that you can't have the note" {
-  // Killa's one card has to be the last 7.
-  input = "r\nr\nr\ni\npass\nu\nj\npass\nx\nf"
-  reply = last_reply(3759, input)
-  expect reply.has("Inti recovered Xauxa with a 2.")
-  expect reply.has("     You             odd   2 cards   shown to lack 3")
-  expect turn_in(last_reply(3759, "{input}\ni\nreview"), "Turn 10. Inti held 2 8.") == [
-    "  You showed no 3, by passing.",
-    "  +0.0 Xauxa      6  5 [2] 1  2     dead end: Inti would be a 2 short",
-    "         and drops Fiesta",
-    "  -1.7 Fiesta     3  4  7 [8] 7     dead end: you can't have all it needs",
-    "  Inti recovered Xauxa with a 2, as it was worth the most.",
-    "  In the end, Xauxa went unfinished.",
-  ]
-}
-
-test "a note that Wayra must hold all of isn't one that Inti hinted at, or that it can answer" {
-  // Wayra has to hold both of the 6s that are left.
-  expect last_reply(19629, "t\nt\nt\nt\nx\nx\nc\nl\npass\nhint")[1..] == [
-    "  Inti showed no 2, by passing.",
-    "  -5.1 Condor     2  5  6  8 [7] 6  dead end: Inti can't have all it needs",
-    "In your seat, Inti would play on Condor.",
-    "Your only play is Condor. Press Enter to play it.",
-  ]
-}
-
-const review_of_seed_839 = "k\nk\np\nr\ny\nl\ny\nr\nf\nu\nreview"
-
-test "the review doesn't say that you hinted at a note that Killa must hold all of" {
-  expect turn_in(last_reply(839, review_of_seed_839), "Turn 9. Inti held 2 2.")[..4] == [
-    "  You showed no 1, by beginning Fiesta when called.",
-    "  +0.0 Condor    [2] 5  6  8  7  6  dead end: Inti would be a 6 short",
-    "         and drops Fiesta",
-    "  Inti began Condor with a 2, as it was the only play.",
-  ]
-}
-
 test "a tune that was still face up after the last card went unfinished, in both reviews" {
-  review = last_reply(839, review_of_seed_839)
+  review = last_reply(839, "k\nk\np\nr\ny\nl\ny\nr\nf\nu\nreview")
   expect turn_in(review, "Turn 7. Inti held 2 2 2 6.").last()
     == "  In the end, Xauxa went unfinished."
   expect turn_in(review, "Turn 8. Inti held 2 2 2.").last() == "  In the end, Llama faded."

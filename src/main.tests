@@ -21,5 +21,8 @@ test "quit ends the game, and so does the end of the input" with scenarios {
 }
 
 test "a seed has to be a number" with scenarios {
-  with_game(() => { expect run_command("--seed seven").exit_code == 2 })
+  with_game(() => {
+    refused = run_command("--seed seven")
+    expect refused.exit_code == 2 and refused.stdout == "" and refused.stderr.contains("integer")
+  })
 }

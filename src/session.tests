@@ -1,5 +1,5 @@
 // The course of a game. The tests of each other subject have a file in session_tests/.
-import ./testing/typing { finish_round, reply_to }
+import ./testing/typing { finish_round, last_reply, reply_to, session_after }
 
 // These let tests in other files see what a session keeps private.
 pub fn real_game(session: Session) -> read Game { session.game }
@@ -35,6 +35,21 @@ test "a refused move is explained, and the question is asked again" {
   expect session.game.your_view() == view
 }
 
+test "each kind of illegal play has its own refusal" {
+  var session = session_after(22, "t\n\n")
+  refusals: List<(Str, Str)> = [
+    ("v", "Valley needs a 6, which isn't in your half."),
+    ("f", "The rivals hold Fiesta until they stumble."),
+    ("b", "Bells needs a 7, and you have none."),
+    ("l", "You can't begin a tune while you can answer Thunder."),
+  ]
+
+  for (line, refusal) in refusals {
+    expect reply_to(edit session, line)
+      == [refusal, "Your only play is Thunder. Press Enter to play it."]
+  }
+}
+
 test "Enter makes a move only when there's no choice" {
   var session = Session.new(each(0..10))
   while session.game.stage() == :your_turn {
@@ -60,6 +75,18 @@ test "a game is four rounds, with a pause after each" {
   expect session.has_ended
 }
 
+const whole_game_of_seed_64 = "f\n\n\nk\n\n\n\n\n\n\n\nl\n\n\n\nk\n\n\n\nv\n\n\n\nf\n\n\n\n"
+  + "g\n\n\n\n\no\n\no\np\nu\n\nz\n\n\n\n"
+
+test "equal totals are a draw" {
+  expect last_reply(64, whole_game_of_seed_64).last_items(4) == [
+    "=== Round 4 is over: you and Inti 21, Killa and Wayra 9 ===",
+    "Score: you and Inti 58, Killa and Wayra 58.",
+    "The game is a draw.",
+    "Type review, review me or retry, or press Enter to leave.",
+  ]
+}
+
 test "a hint names a legal play, and doesn't make it" {
   var session = Session.new(each(0..5))
   while session.game.stage() == :your_turn {
@@ -75,6 +102,14 @@ test "a hint names a legal play, and doesn't make it" {
   }
 
   expect reply_to(edit session, "hint")[0] == "The round is over."
+}
+
+test "with no legal play the hint says so, and h, ? and q are short for help and quit" {
+  var session = session_after(152, "z")
+  pass_prompt: Text = "You can't play. Press Enter to pass."
+  expect reply_to(edit session, "hint") == ["You have no legal play.", pass_prompt]
+  expect reply_to(edit session, each("h", "?")) == help_lines() + [pass_prompt]
+  expect reply_to(edit session, "q") == ["Thanks for playing."] and session.has_ended
 }
 
 test "each later round is announced with its leader" {

@@ -14,6 +14,16 @@ test "any other dead end is given ahead of going out, and equal plays keep the t
   ]
 }
 
+test "the hint names Inti when it's Inti who would go out first" {
+  expect last_reply(67, "o\n\n\nt\n\nt\nt\nv\nhint")[1..] == [
+    "  +6.9 Valley     6  3  2 [1]       finishes it",
+    "  +0.0 Yaravi     4 [3] 4  2  1     dead end: Inti would go out first",
+    "         and drops Valley",
+    "In your seat, Inti would play on Valley.",
+    "Which tune: y or v?",
+  ]
+}
+
 test "Inti begins the better of two dead ends, though it calls for a note that you lack" {
   expect last_reply(1704, "d\nd\npass\nw").has("Inti began Bells with an 8.")
 

@@ -63,6 +63,30 @@ test "retry starts at turn 1, and the same moves score the same points" {
   expect session.has_ended
 }
 
+test "once practice is over, every line is for the real game again" {
+  var session = session_after(110, "\n".repeat(10))
+  table = reply_to(edit session, "table")
+  session.respond("retry 1 10")
+  expect reply_to(edit session, "pass no 9")
+    == ["Your notes are 1, 3, 5 and 7.", "You can't play. Press Enter to pass."]
+
+  expect reply_to(edit session, "")
+    .has("=== Practice is over: you and Inti 3, Killa and Wayra 16 ===")
+  for line in ["pass no 9", "hint"] {
+    expect reply_to(edit session, line) == ["The round is over.", next_round_prompt]
+  }
+
+  expect reply_to(edit session, "table") == table
+  expect reply_to(edit session, "back") == ["You aren't in practice.", next_round_prompt]
+
+  dealt = reply_to(edit session, "")
+  expect dealt[1] == "Round 2 is dealt, and Killa leads."
+  expect dealt[6] == "--- Round 2 of 4. Score: you and Inti 3, Killa and Wayra 16 ---"
+  expect reply_to(edit session, "table") == dealt[5..]
+  expect reply_to(edit session, "review me")[0] == "--- Review of your play in round 1 ---"
+  expect reply_to(edit session, "review 2")[0].ends_with("until round 2 is over.")
+}
+
 test "retry and back are refused during a real round" {
   var session = session_after(5, "i")
   expect reply_to(edit session, each("retry", "retry 9"))

@@ -4,7 +4,7 @@ import random
 import ../game { rounds_per_game }
 import ../session { Session, real_game }
 import ../testing/typing {
-  finish_round, last_reply, next_round_prompt, random_line, reply_to, turn_in,
+  finish_round, last_reply, next_round_prompt, random_line, reply_to, session_after, turn_in,
 }
 import ../tunes { Tune }
 
@@ -35,6 +35,34 @@ test "review me picks its round, and refuses, as review does" {
     if over < rounds_per_game { finish_round(edit session) }
     if real_game(session).stage() == :between_rounds { session.respond("") }
   }
+}
+
+const whole_game_of_seed_130 = "\n\n\n\n\n\n\nt\n\ng\n\no\n\no\nm\ng\n\n\ne\n\n\n\nx\nu\nu\n"
+  + "t\nv\ns\ns\nt\n\nu\n\nj\n\n\n\n\n\nc\n"
+
+test "an earlier round can be reviewed after the game, which keeps its winner" {
+  var session = session_after(130, whole_game_of_seed_130)
+  review = reply_to(edit session, "review 3")
+  expect review[0] == "--- Review of round 3 ---"
+
+  expect turn_in(review, "Turn 6. Inti held 2 4 4 6 8.") == [
+    "  -3.5 Weaver    [2] 3  5  4  1     counts on your 3, 5 and 1 (57%)",
+    "  Inti began Weaver with a 2, as it was the only play.",
+    "  In the end, Weaver went unfinished.",
+  ]
+
+  expect turn_in(review, "Turn 10. Inti held 6.") == [
+    "  +4.0 Kantu      7  8  5 [6]       finishes it",
+    "  +0.0 Puma      [6] 7  8           dead end: Inti would be an 8 short",
+    "  Inti took over Kantu with a 6, as it was worth the most.",
+    "  In the end, you and Inti scored Kantu.",
+  ]
+
+  expect reply_to(edit session, "table")[1..4] == [
+    "=== Round 4 is over: you and Inti 13, Killa and Wayra 19 ===",
+    "Score: you and Inti 61, Killa and Wayra 60.",
+    "You and Inti win by 1 point!",
+  ]
 }
 
 test "review me goes over each choice" {

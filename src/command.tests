@@ -1,0 +1,13 @@
+expect parse("  Ember ") == :move(:play(:ember), none)
+expect parse("E") == :move(:play(:ember), none)
+expect parse(each("i no 5", " Island  NO 5 ")) == :move(:play(:island), 5)
+expect parse("PASS No 5") == :move(:pass, 5)
+expect parse("e e") == :unknown
+expect parse("q") == :quit
+expect parse("review two") == :unknown
+expect parse(" Review  ME 2") == :review(:you, 2)
+expect parse(each("review me two", "review me 1 2", "review me me", "review 1 me")) == :unknown
+expect parse("RETRY") == :retry(none, 1)
+expect parse("Retry 2 5") == :retry(2, 5)
+expect parse(each("retry x", "retry 1 x", "retry 1 2 3", "retry me", "back 1")) == :unknown
+expect parse(" \t") == :proceed

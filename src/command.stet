@@ -6,10 +6,16 @@ import ./tunes { Tune }
 // Whose play a review goes over.
 pub type Subject = inti | you
 
+// What you said no to, along with a move.
+pub type Denial = nothing | note(Note) | other_number
+
+pub fn Denial.as_note(self) -> Note? {
+  if self is :note(note) { note } else { none }
+}
+
 pub type Command =
   | proceed
-  | move(Move, denied: Note?)
-  | off_scale(Move)  // You said no to a number that isn't a note.
+  | move(Move, Denial)
   | review(Subject, round: Int?)
   | retry(round: Int?, turn: Int)
   | back
@@ -36,11 +42,9 @@ pub fn parse(line: Str) -> Command {
     ["table"] => :table
     ["help" | "h" | "?"] => :help
     ["quit" | "q"] => :quit
-    [word] => :move(parse_move(word) else return :unknown, none)
-    [word, "no", number] if is_whole_number(number) => {
-      move = parse_move(word) else return :unknown
-      if parse_note(number) is some(note) { :move(move, note) } else { :off_scale(move) }
-    }
+    [word] => :move(parse_move(word) else return :unknown, :nothing)
+    [word, "no", number] =>
+      :move(parse_move(word) else return :unknown, parse_denial(number) else return :unknown)
     else => :unknown
   }
 }
@@ -50,7 +54,14 @@ fn parse_move(word: Str) -> Move? {
   :play(try Tune.all.first_where(tune => word == tune.letter() or word == tune.name))
 }
 
-fn parse_note(word: Str) -> Note? { Note.of(try word.to_int()) }
+fn parse_denial(word: Str) -> Denial? {
+  if not is_whole_number(word) { return none }
+  if word.to_int() is some(number) and Note.of(number) is some(note) {
+    :note(note)
+  } else {
+    :other_number
+  }
+}
 
 // It may be too large for an Int.
 fn is_whole_number(word: Str) -> Bool {

@@ -1,7 +1,11 @@
-expect parse("  Ember ") == :move(:play(:ember), none)
-expect parse("E") == :move(:play(:ember), none)
-expect parse(each("i no 5", " Island  NO 5 ")) == :move(:play(:island), 5)
-expect parse("PASS No 5") == :move(:pass, 5)
+expect parse("  Ember ") == :move(:play(:ember), :nothing)
+expect parse("E") == :move(:play(:ember), :nothing)
+expect parse(each("i no 5", " Island  NO 5 ")) == :move(:play(:island), :note(5))
+expect parse("PASS No 5") == :move(:pass, :note(5))
+
+expect parse("i no {each("0", "9", "-7", "99999999999999999999")}")
+  == :move(:play(:island), :other_number)
+
 expect parse("e e") == :unknown
 expect parse("q") == :quit
 expect parse("review two") == :unknown

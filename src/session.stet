@@ -1,7 +1,7 @@
 // The conversation with the player: one line in, and some lines out.
 part proofs/session
 
-import ./command { Command, Subject, parse }
+import ./command { Command, Denial, Subject, parse }
 import ./display
 import ./game { Game, Record, rounds_per_game }
 import ./phrase { Move }
@@ -107,14 +107,14 @@ fn action_for(game: Game, practice: Game?, line: Str) -> Action {
   claim if result is :deal { played.stage() == :between_rounds }
 
   // A legal move that you type is never refused.
-  claim if parse(line) is :move(move, denied) and played.stage() == :your_turn {
-    (result == :play(move, denied)) == played.your_view().allows_turn(move, denied)
+  claim if parse(line) is :move(move, denial) and played.stage() == :your_turn {
+    (result == :play(move, denial.as_note()))
+      == (denial != :other_number and played.your_view().allows_turn(move, denial.as_note()))
   }
 
   match parse(line) {
     :proceed => next_action(in_play(game, practice))
-    :move(move, denied) => attempt(in_play(game, practice), move, denied)
-    :off_scale(move) => :say(off_scale_lines(in_play(game, practice), move))
+    :move(move, denial) => attempt(in_play(game, practice), move, denial)
     :review(subject, round) => :say(review_lines(game.records, subject, round))
     :retry(round, turn) => retry(game, round, turn)
     :back => if is_practicing(practice) { :back } else { :say(["You aren't in practice."]) }
@@ -175,16 +175,15 @@ fn next_action(game: Game) -> Action {
   }
 }
 
-fn attempt(game: Game, move: Move, denied: Note?) -> Action {
+// A move's own refusal comes before that of its no.
+fn attempt(game: Game, move: Move, denial: Denial) -> Action {
   if game.stage() != :your_turn { return :say(["The round is over."]) }
-  refusal = game.your_view().turn_refusal(move, denied) else return :play(move, denied)
-  :say([display.refusal_message(refusal)])
-}
+  if game.your_view().turn_refusal(move, denial.as_note()) is some(refusal) {
+    return :say([display.refusal_message(refusal)])
+  }
 
-// The move's own refusal comes first.
-fn off_scale_lines(game: Game, move: Move) -> List<Text> {
-  if attempt(game, move, none) is :say(refusal) { return refusal }
-  [display.refusal_message(:not_your_note)]
+  if denial == :other_number { return :say([display.refusal_message(:not_your_note)]) }
+  :play(move, denial.as_note())
 }
 
 // Tells what came of an action, from the game and the practice as they stand afterwards.

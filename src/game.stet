@@ -45,6 +45,11 @@ pub type Game {
   claim every record in @records { record.board.is_over() }
   claim every method { (old @records).is_prefix_of(@records) }
   claim not @round.board.is_over() or @your_turns.is_empty()
+  // Practice starts from a saved turn, so it never starts out over.
+  claim every turn in @your_turns { not turn.board.is_over() }
+  claim every record in @records {
+    every turn in record.your_turns { not turn.board.is_over() }
+  }
   // Only a move changes the totals.
   claim every method except [play_yours, play_computer, play] {
     every pair: Pair { @points(pair) == (old self).points(pair) }
@@ -194,6 +199,7 @@ pub fn Game.rewound(self, round_number: Int, turn: Int) -> Game {
   require 1 <= round_number <= @records.size
   require 1 <= turn <= @records[round_number - 1].your_turns.size
   claim identical(result.round, @records[round_number - 1].your_turns[turn - 1])
+  claim not result.board().is_over()
 
   Game {
     rng: @rng,

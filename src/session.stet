@@ -14,25 +14,25 @@ const no_such_round: Text = "The rounds are 1 to {rounds_per_game}."
 
 pub type Session {
   game: Game,
-  practice: Game? = none,  // Once it's over it stays until the next deal, for a reply to tell of.
+  practice: Game? = none,
   output: List<Text> = [],
   pub readonly has_ended: Bool = false,
 }
   // There's no practice during a real round, so it never takes a move that was meant for one.
   claim @practice is none or @game.board().is_over()
-
-fn is_practicing(practice: Game?) -> Bool { practice is some(game) and not game.board().is_over() }
+  // Practice is dropped by the line that ends it, so any that's here is under way.
+  claim if @practice is some(practice) { not practice.board().is_over() }
 
 // Returns the game that your moves, the hint and the prompt are for.
 fn in_play(game: Game, practice: Game?) -> read Game {
-  if practice is some(practiced) and is_practicing(practice) { practiced } else { game }
+  if practice is some(practiced) { practiced } else { game }
 }
 
 pub fn Session.new(seed: Int) -> Session {
   var game = Game.new(seed)
   run_computer_turns(edit game)
   title: List<Text> = ["Half a Scale Each (seed {seed})", ""]
-  Session { output: title + help_lines() + news(game, none) + [prompt(game)], game }
+  Session { output: title + help_lines() + news(game, none), game }
 }
 
 // Returns the lines that haven't been printed yet.
@@ -40,37 +40,42 @@ pub fn Session.take_output(edit self) -> List<Text> { replace(edit @output, []) 
 
 // This acts first and speaks afterwards, so that a reply depends only on the game before and after.
 pub fn Session.respond(edit self, line: Str) {
-  claim @output == old @output + reply(@game, @practice, action_for(old @game, old @practice, line))
-  claim @has_ended == (old @has_ended or action_for(old @game, old @practice, line) is :leave)
+  spec asked = action_for(old @game, old @practice, line)
+  spec practiced = practice_after(old @game, old @practice, asked)
+  claim @output == old @output + reply(@game, practiced, asked)
+  claim @has_ended == (old @has_ended or asked is :leave)
+
+  // Practice goes on from just where the reply left it, unless that was its end.
+  claim if practiced is some(game) and not game.board().is_over() {
+    identical(@practice, practiced)
+  } else {
+    @practice is none
+  }
 
   // Nothing that starts practice, or is typed in it, changes the real game. Only quit leaves it.
-  claim if is_practicing(old @practice) or parse(line) is :retry(_, _) | :back {
+  claim if old @practice is not none or parse(line) is :retry(_, _) | :back {
     identical(@game, old @game) and @has_ended == (old @has_ended or parse(line) is :quit)
   }
 
-  // At any other time, what a line does to the real game doesn't depend on any earlier practice.
-  claim if not is_practicing(old @practice) {
-    identical(@game, game_after(old @game, action_for(old @game, none, line)))
-  }
+  // At any other time, the line is for the real game.
+  claim if old @practice is none { identical(@game, game_after(old @game, asked)) }
 
   action = action_for(@game, @practice, line)
   match action {
-    :say(_) => {}
+    :say(_) | :table => {}
     :play(move, denied) => if edit @practice is some(practice) {
       play(edit practice, move, denied)
     } else {
       play(edit @game, move, denied)
     }
-    :deal => {
-      @practice = none
-      deal(edit @game)
-    }
+    :deal => deal(edit @game)
     :retry(round, turn) => @practice = @game.rewound(round, turn)
     :back => @practice = none
     :leave => @has_ended = true
   }
 
   @output.append(reply(@game, @practice, action))
+  if @practice is some(practice) and practice.board().is_over() { @practice = none }
 }
 
 fn play(edit game: Game, move: Move, denied: Note?) {
@@ -92,6 +97,7 @@ fn run_computer_turns(edit game: Game) {
 // What a line asks for, at this stage of the game.
 type Action =
   | say(List<Text>)
+  | table
   | play(Move, denied: Note?)
   | deal
   | retry(round: Int, turn: Int)
@@ -117,10 +123,9 @@ fn action_for(game: Game, practice: Game?, line: Str) -> Action {
     :move(move, denial) => attempt(in_play(game, practice), move, denial)
     :review(subject, round) => :say(review_lines(game.records, subject, round))
     :retry(round, turn) => retry(game, round, turn)
-    :back => if is_practicing(practice) { :back } else { :say(["You aren't in practice."]) }
+    :back => if practice is not none { :back } else { :say(["You aren't in practice."]) }
     :hint => :say(hint_lines(in_play(game, practice)))
-    :table if is_practicing(practice) => :say(position_lines(game, practice))
-    :table => :say(game_lines(game))
+    :table => :table
     :help => :say(help_lines())
     :quit => :leave
     :unknown => :say(["Type a tune's letter, or help for the rules and commands."])
@@ -186,21 +191,20 @@ fn attempt(game: Game, move: Move, denial: Denial) -> Action {
   :play(move, denial.as_note())
 }
 
-// Tells what came of an action, from the game and the practice as they stand afterwards.
+// Tells what came of an action, from the game and the practice as they stand afterwards. If the
+// action has just ended the practice, this is the last that's told of it.
 fn reply(game: Game, practice: Game?, action: Action) -> List<Text> {
-  lines: List<Text> = match action {
-    :say(said) => said
+  match action {
+    :say(said) => said + [prompt(in_play(game, practice))]
     :play(_, _) => [""] + news(game, practice)
     :deal => ["", deal_line(game)] + news(game, practice)
     :retry(round, turn) => [
       "",
       "Back to your turn {turn} of round {round}. This is practice, and doesn't count.",
     ] + position_lines(game, practice)
-    :back => position_lines(game, practice)
-    :leave => return ["Thanks for playing."]
+    :table | :back => position_lines(game, practice)
+    :leave => ["Thanks for playing."]
   }
-
-  lines + [prompt(in_play(game, practice))]
 }
 
 fn deal_line(game: Game) -> Text {
@@ -210,29 +214,35 @@ fn deal_line(game: Game) -> Text {
 
 // Tells of your latest turn and those after it, or of all if you haven't had one.
 fn news(game: Game, practice: Game?) -> List<Text> {
-  board = if practice is some(practiced) { practiced.board() } else { game.board() }
+  board = in_play(game, practice).board()
   told = board.turns.find_last_where(turn => turn.seat == :you) else 0
   display.untold_turn_lines(board, told) + position_lines(game, practice)
 }
 
+// Shows where things stand, and asks for the next line.
 fn position_lines(game: Game, practice: Game?) -> List<Text> {
   if practice is some(practiced) {
-    practice_lines(practiced, game.records)
+    practice_lines(practiced, game)
   } else {
-    game_lines(game)
+    game_lines(game) + [prompt(game)]
   }
 }
 
-fn practice_lines(practice: Game, records: [Record]) -> List<Text> {
+fn practice_lines(practice: Game, real: Game) -> List<Text> {
   number = practice.round_number()
   points = display.scores(pair => practice.board().score(pair))
   if practice.stage() == :your_turn {
     heading: List<Text> = ["", "--- Practice of round {number}. Points: {points} ---"]
-    return heading + display.table_lines(practice.your_view())
+    return heading + display.table_lines(practice.your_view()) + [prompt(practice)]
   }
 
-  real_points = display.scores(pair => records[number - 1].board.score(pair))
-  ["", "=== Practice is over: {points} ===", "The real round {number}: {real_points}."]
+  real_points = display.scores(pair => real.records[number - 1].board.score(pair))
+  [
+    "",
+    "=== Practice is over: {points} ===",
+    "The real round {number}: {real_points}.",
+    prompt(real),
+  ]
 }
 
 fn game_lines(game: Game) -> List<Text> {

@@ -4,9 +4,7 @@ import ./testing/typing { finish_round, last_reply, reply_to, session_after }
 // These let tests in other files see what a session keeps private.
 pub fn real_game(session: Session) -> read Game { session.game }
 
-pub fn practice_game(session: Session) -> Game? {
-  if is_practicing(session.practice) { session.practice } else { none }
-}
+pub fn practice_game(session: Session) -> Game? { session.practice }
 
 expect verdict(0) == "The game is a draw."
 expect verdict(1) == "You and Inti win by 1 point!"

@@ -15,9 +15,9 @@ pub fn opening_hides_other_hands(first_seed: Int, second_seed: Int) -> ProofOnly
 
 // The real games look alike, and so does any practice, which is told beside the real round's
 // record.
-spec fn look_alike(a: Session, b: Session) -> Bool {
-  a.game.looks_like(b.game) and match (a.practice, b.practice) {
-    (some(x), some(y)) => x.looks_like(y) and identical(a.game.records, b.game.records)
+spec fn look_alike(a: Game, a_practice: Game?, b: Game, b_practice: Game?) -> Bool {
+  a.looks_like(b) and match (a_practice, b_practice) {
+    (some(x), some(y)) => x.looks_like(y) and identical(a.records, b.records)
     (none, none) => true
     else => false
   }
@@ -30,16 +30,22 @@ spec fn opens_records(command: Command) -> Bool { command is :review(_, _) | :re
 // sees. So if the games look alike before and after a line, it gets the same reply in both.
 pub fn reply_hides_other_hands(take a: Session, take b: Session, line: Str) -> ProofOnly<Bool>
     fails nothing {
-  proved require look_alike(a, b) and a.output == b.output and a.has_ended == b.has_ended
+  proved require look_alike(a.game, a.practice, b.game, b.practice)
+  proved require a.output == b.output and a.has_ended == b.has_ended
   proved require if opens_records(parse(line)) { identical(a.game.records, b.game.records) }
   claim result
 
   proof actions_agree(a, b, line)
-  spec action = action_for(a.game, a.practice, line)
+  action = action_for(a.game, a.practice, line)
+  a_practice = practice_after(a.game, a.practice, action)
+  b_practice = practice_after(b.game, b.practice, action)
   a.respond(line)
   b.respond(line)
-  proof replies_agree(a, b, action)
-  proof_only(not look_alike(a, b) or (a.output == b.output and a.has_ended == b.has_ended))
+  proof replies_agree(a.game, a_practice, b.game, b_practice, action)
+  proof_only(
+    not look_alike(a.game, a_practice, b.game, b_practice)
+      or (a.output == b.output and a.has_ended == b.has_ended)
+  )
 }
 
 proof fn positions_agree(a: Game, b: Game) {
@@ -47,18 +53,18 @@ proof fn positions_agree(a: Game, b: Game) {
   claim if a.looks_like(b) and game_lines(a) returns x and game_lines(b) returns y { x == y }
 }
 
-proof fn replies_agree(a: Session, b: Session, action: Action) {
-  claim if look_alike(a, b)
-      and reply(a.game, a.practice, action) returns x
-      and reply(b.game, b.practice, action) returns y {
+proof fn replies_agree(a: Game, a_practice: Game?, b: Game, b_practice: Game?, action: Action) {
+  claim if look_alike(a, a_practice, b, b_practice)
+      and reply(a, a_practice, action) returns x
+      and reply(b, b_practice, action) returns y {
     x == y
   }
 
-  positions_agree(a.game, b.game)
+  positions_agree(a, b)
 }
 
 proof fn actions_agree(a: Session, b: Session, line: Str) {
-  require look_alike(a, b)
+  require look_alike(a.game, a.practice, b.game, b.practice)
   require if opens_records(parse(line)) { identical(a.game.records, b.game.records) }
   claim if action_for(a.game, a.practice, line) returns x
       and action_for(b.game, b.practice, line) returns y {
@@ -68,42 +74,25 @@ proof fn actions_agree(a: Session, b: Session, line: Str) {
   positions_agree(a.game, b.game)
 }
 
-// Once practice has ended, a line does just what it would have done if there had been none.
+// Once a line has ended practice, the next does just what it would have done if there had been
+// none.
 pub fn ended_practice_leaves_no_trace(
   take a: Session,
   take b: Session,
+  last_of_practice: Str,
   line: Str,
 ) -> ProofOnly<Bool> fails nothing {
-  proved require identical(a.game, b.game) and a.output == b.output and a.has_ended == b.has_ended
-  proved require not is_practicing(a.practice) and b.practice is none
+  proved require identical(a.game, b.game) and a.has_ended == b.has_ended
+  proved require a.practice is not none and b.practice is none
   claim result
 
-  proof actions_ignore_ended_practice(a.game, a.practice, line)
-  spec action = action_for(a.game, none, line)
+  a.respond(last_of_practice)
+  if a.practice is some(practice) and not practice.board().is_over() { return proof_only(true) }
+  _ = a.take_output()
+  _ = b.take_output()
   a.respond(line)
   b.respond(line)
-  prove identical(a.practice, b.practice)
-    or (action is :say(_) | :leave and not is_practicing(a.practice) and b.practice is none)
-
-  // If the ended practice is still there, the reply doesn't tell of it.
-  proof replies_ignore_ended_practice(a.game, a.practice, action)
-  proof_only(identical(a.game, b.game) and a.output == b.output and a.has_ended == b.has_ended)
-}
-
-proof fn actions_ignore_ended_practice(game: Game, practice: Game?, line: Str) {
-  require not is_practicing(practice)
-  claim if action_for(game, practice, line) returns x and action_for(game, none, line) returns y {
-    x == y
-  }
-}
-
-proof fn replies_ignore_ended_practice(game: Game, practice: Game?, action: Action) {
-  claim if action is :say(_) | :leave
-      and not is_practicing(practice)
-      and reply(game, practice, action) returns x
-      and reply(game, none, action) returns y {
-    x == y
-  }
+  proof_only(identical(a, b))
 }
 
 // Names what an action makes of the real game, since a claim can't make a call that edits one.
@@ -111,4 +100,11 @@ fn game_after(take game: Game, action: Action) -> Game {
   if action is :play(move, denied) { play(edit game, move, denied) }
   if action is :deal { deal(edit game) }
   game
+}
+
+// Names what an action makes of the practice, before one that it has ended is dropped.
+fn practice_after(game: Game, practice: Game?, action: Action) -> Game? {
+  if action is :retry(round, turn) { return game.rewound(round, turn) }
+  if action is :back { return none }
+  game_after(try practice, action)
 }

@@ -3,14 +3,14 @@ part proofs/session
 
 import ./command { Command, Denial, Subject, parse }
 import ./display
-import ./game { Game, Record, rounds_per_game }
+import ./game { Game, rounds_per_game }
 import ./phrase { Move }
 import ./review
 import ./scale { Note }
 import ./strategy { decide }
+import ./view { Refusal }
 
 const help: Str = embed "help.txt"
-const no_such_round: Text = "The rounds are 1 to {rounds_per_game}."
 
 pub type Session {
   game: Game,
@@ -31,8 +31,7 @@ fn in_play(game: Game, practice: Game?) -> read Game {
 pub fn Session.new(seed: Int) -> Session {
   var game = Game.new(seed)
   run_computer_turns(edit game)
-  title: List<Text> = ["Half a Scale Each (seed {seed})", ""]
-  Session { output: title + help_lines() + news(game, none), game }
+  Session { output: opening(seed, game), game }
 }
 
 // Returns the lines that haven't been printed yet.
@@ -62,7 +61,7 @@ pub fn Session.respond(edit self, line: Str) {
 
   action = action_for(@game, @practice, line)
   match action {
-    :say(_) | :table => {}
+    :tell(_) => {}
     :play(move, denied) => if edit @practice is some(practice) {
       play(edit practice, move, denied)
     } else {
@@ -96,13 +95,28 @@ fn run_computer_turns(edit game: Game) {
 
 // What a line asks for, at this stage of the game.
 type Action =
-  | say(List<Text>)
-  | table
   | play(Move, denied: Note?)
   | deal
   | retry(round: Int, turn: Int)
   | back
   | leave
+  | tell(Topic)  // This one changes nothing.
+
+type Topic = prompt | table | hint | help | review(Subject, round: Int) | objection(Objection)
+
+// Why a line is turned down.
+type Objection =
+  | unknown_command
+  | against_rules(Refusal)
+  | round_is_over
+  | round_is_not_over
+  | not_in_practice
+  | no_such_round
+  | too_soon_to_review(round: Int)
+  | not_played_yet(round: Int)
+  | no_such_turn(round: Int, turns: Int)
+
+fn refuse(objection: Objection) -> Action { :tell(:objection(objection)) }
 
 fn action_for(game: Game, practice: Game?, line: Str) -> Action {
   spec played = in_play(game, practice)
@@ -121,48 +135,37 @@ fn action_for(game: Game, practice: Game?, line: Str) -> Action {
   match parse(line) {
     :proceed => next_action(in_play(game, practice))
     :move(move, denial) => attempt(in_play(game, practice), move, denial)
-    :review(subject, round) => :say(review_lines(game.records, subject, round))
-    :retry(round, turn) => retry(game, round, turn)
-    :back => if practice is not none { :back } else { :say(["You aren't in practice."]) }
-    :hint => :say(hint_lines(in_play(game, practice)))
-    :table => :table
-    :help => :say(help_lines())
+    :review(subject, round) => review_action(game, subject, round)
+    :retry(round, turn) => retry_action(game, round, turn)
+    :back => if practice is not none { :back } else { refuse(:not_in_practice) }
+    :hint => hint_action(in_play(game, practice))
+    :table => :tell(:table)
+    :help => :tell(:help)
     :quit => :leave
-    :unknown => :say(["Type a tune's letter, or help for the rules and commands."])
+    :unknown => refuse(:unknown_command)
   }
 }
 
-fn help_lines() -> List<Text> { help.lines().map(line => "{line}") }
-
-fn hint_lines(game: Game) -> List<Text> {
-  if game.stage() != :your_turn { return ["The round is over."] }
-  review.hint_lines(decide(game.your_view()))
+fn hint_action(game: Game) -> Action {
+  if game.stage() == :your_turn { :tell(:hint) } else { refuse(:round_is_over) }
 }
 
 // With no round named, this shows the latest one that is over.
-fn review_lines(records: [Record], subject: Subject, round: Int?) -> List<Text> {
-  number = round else max(records.size, 1)
-  if not 1 <= number <= rounds_per_game { return [no_such_round] }
-  record = records.get(number - 1)
-    else return ["The review shows Inti's cards, so it waits until round {number} is over."]
-
-  match subject {
-    :inti => review.review_lines(number, record)
-    :you => review.your_review_lines(number, record)
-  }
+fn review_action(game: Game, subject: Subject, round: Int?) -> Action {
+  number = round else max(game.records.size, 1)
+  if not 1 <= number <= rounds_per_game { return refuse(:no_such_round) }
+  if number > game.records.size { return refuse(:too_soon_to_review(number)) }
+  :tell(:review(subject, number))
 }
 
 // With no round named, this retries the latest.
-fn retry(game: Game, round: Int?, turn: Int) -> Action {
-  if not game.board().is_over() { return :say(["Finish this round first."]) }
+fn retry_action(game: Game, round: Int?, turn: Int) -> Action {
+  if not game.board().is_over() { return refuse(:round_is_not_over) }
   number = round else game.records.size
-  if not 1 <= number <= rounds_per_game { return :say([no_such_round]) }
-  record = game.records.get(number - 1) else return :say(["Round {number} hasn't been played."])
+  if not 1 <= number <= rounds_per_game { return refuse(:no_such_round) }
+  record = game.records.get(number - 1) else return refuse(:not_played_yet(number))
   turns = record.your_turns.size
-  if not 1 <= turn <= turns {
-    return :say(["Your turns in round {number} were 1 to {turns}."])
-  }
-
+  if not 1 <= turn <= turns { return refuse(:no_such_turn(number, turns)) }
   :retry(number, turn)
 }
 
@@ -172,7 +175,7 @@ fn next_action(game: Game) -> Action {
     :your_turn => match game.your_view().playable() {
       [] => :play(:pass, none)
       [only] => :play(:play(only.tune), none)
-      else => :say([])
+      else => :tell(:prompt)
     }
     :between_rounds => :deal
     :finished => :leave
@@ -182,28 +185,65 @@ fn next_action(game: Game) -> Action {
 
 // A move's own refusal comes before that of its no.
 fn attempt(game: Game, move: Move, denial: Denial) -> Action {
-  if game.stage() != :your_turn { return :say(["The round is over."]) }
+  if game.stage() != :your_turn { return refuse(:round_is_over) }
   if game.your_view().turn_refusal(move, denial.as_note()) is some(refusal) {
-    return :say([display.refusal_message(refusal)])
+    return refuse(:against_rules(refusal))
   }
 
-  if denial == :other_number { return :say([display.refusal_message(:not_your_note)]) }
+  if denial == :other_number { return refuse(:against_rules(:not_your_note)) }
   :play(move, denial.as_note())
+}
+
+fn opening(seed: Int, game: Game) -> List<Text> {
+  title: List<Text> = ["Half a Scale Each (seed {seed})", ""]
+  title + help_lines() + news(game, none)
 }
 
 // Tells what came of an action, from the game and the practice as they stand afterwards. If the
 // action has just ended the practice, this is the last that's told of it.
 fn reply(game: Game, practice: Game?, action: Action) -> List<Text> {
   match action {
-    :say(said) => said + [prompt(in_play(game, practice))]
     :play(_, _) => [""] + news(game, practice)
     :deal => ["", deal_line(game)] + news(game, practice)
     :retry(round, turn) => [
       "",
       "Back to your turn {turn} of round {round}. This is practice, and doesn't count.",
     ] + position_lines(game, practice)
-    :table | :back => position_lines(game, practice)
+    :back => position_lines(game, practice)
     :leave => ["Thanks for playing."]
+    :tell(topic) => topic_lines(game, practice, topic)
+  }
+}
+
+fn topic_lines(game: Game, practice: Game?, topic: Topic) -> List<Text> {
+  played = in_play(game, practice)
+  lines: List<Text> = match topic {
+    :prompt => []
+    :table => return position_lines(game, practice)
+    :hint => review.hint_lines(decide(played.your_view()))
+    :help => help_lines()
+    :review(:inti, round) => review.review_lines(round, game.records[round - 1])
+    :review(:you, round) => review.your_review_lines(round, game.records[round - 1])
+    :objection(objection) => [objection_message(objection)]
+  }
+
+  lines + [prompt(played)]
+}
+
+fn help_lines() -> List<Text> { help.lines().map(line => "{line}") }
+
+fn objection_message(objection: Objection) -> Text {
+  match objection {
+    :unknown_command => "Type a tune's letter, or help for the rules and commands."
+    :against_rules(refusal) => display.refusal_message(refusal)
+    :round_is_over => "The round is over."
+    :round_is_not_over => "Finish this round first."
+    :not_in_practice => "You aren't in practice."
+    :no_such_round => "The rounds are 1 to {rounds_per_game}."
+    :too_soon_to_review(round) =>
+      "The review shows Inti's cards, so it waits until round {round} is over."
+    :not_played_yet(round) => "Round {round} hasn't been played."
+    :no_such_turn(round, turns) => "Your turns in round {round} were 1 to {turns}."
   }
 }
 

@@ -54,6 +54,7 @@ proof fn positions_agree(a: Game, b: Game) {
 }
 
 proof fn replies_agree(a: Game, a_practice: Game?, b: Game, b_practice: Game?, action: Action) {
+  require if action is :tell(:review(_, _)) { identical(a.records, b.records) }
   claim if look_alike(a, a_practice, b, b_practice)
       and reply(a, a_practice, action) returns x
       and reply(b, b_practice, action) returns y {

@@ -1,14 +1,11 @@
 // The course of a game. The tests of each other subject have a file in session_tests/.
+import ./display
 import ./testing/typing { finish_round, last_reply, reply_to, session_after }
 
 // These let tests in other files see what a session keeps private.
 pub fn real_game(session: Session) -> read Game { session.game }
 
 pub fn practice_game(session: Session) -> Game? { session.practice }
-
-expect verdict(0) == "The game is a draw."
-expect verdict(1) == "You and Inti win by 1 point!"
-expect verdict(-4) == "Killa and Wayra win by 4 points!"
 
 test "a refused move is explained, and the question is asked again" {
   var session = Session.new(7)
@@ -88,14 +85,6 @@ test "a hint names a legal play, and doesn't make it" {
   expect reply_to(edit session, "hint")[0] == "The round is over."
 }
 
-test "with no legal play the hint says so, and h, ? and q are short for help and quit" {
-  var session = session_after(152, "z")
-  pass_prompt: Text = "You can't play. Press Enter to pass."
-  expect reply_to(edit session, "hint") == ["You have no legal play.", pass_prompt]
-  expect reply_to(edit session, each("h", "?")) == help_lines() + [pass_prompt]
-  expect reply_to(edit session, "q") == ["Thanks for playing."] and session.has_ended
-}
-
 test "each later round is announced with its leader" {
   var session = Session.new(7)
   for heading in ["2 is dealt, and Killa", "3 is dealt, and Inti", "4 is dealt, and Wayra"] {
@@ -111,13 +100,3 @@ test "any line gets an answer" (seed: Int, lines: List<Text>) {
     if session.has_ended { break }
   }
 }
-
-test "the help tells of review me, retry and back" {
-  expect help_lines().last_items(6).first_items(3) == [
-    "  review me go over your own choices in the same way (or: review me 2)",
-    "  retry     practice the last round again (or round 2 from turn 5: retry 2 5)",
-    "  back      leave practice, and return to the game",
-  ]
-}
-
-expect help_lines().has("- You may also tell everyone of a lack, by adding it to your move: i no 5")

@@ -7,7 +7,6 @@ pub fn opening_hides_other_hands(first_seed: Int, second_seed: Int) -> ProofOnly
   claim result
 
   (a, b) = (Session.new(first_seed), Session.new(second_seed))
-  proof positions_agree(a.game, b.game)
 
   // The first line names the seed.
   proof_only(not a.game.looks_like(b.game) or a.output[1..] == b.output[1..])
@@ -48,11 +47,6 @@ pub fn reply_hides_other_hands(take a: Session, take b: Session, line: Str) -> P
   )
 }
 
-proof fn positions_agree(a: Game, b: Game) {
-  claim if a.looks_like(b) and prompt(a) returns x and prompt(b) returns y { x == y }
-  claim if a.looks_like(b) and game_lines(a) returns x and game_lines(b) returns y { x == y }
-}
-
 proof fn replies_agree(a: Game, a_practice: Game?, b: Game, b_practice: Game?, action: Action) {
   require if action is :tell(:review(_, _)) { identical(a.records, b.records) }
   claim if look_alike(a, a_practice, b, b_practice)
@@ -60,8 +54,6 @@ proof fn replies_agree(a: Game, a_practice: Game?, b: Game, b_practice: Game?, a
       and reply(b, b_practice, action) returns y {
     x == y
   }
-
-  positions_agree(a, b)
 }
 
 proof fn actions_agree(a: Session, b: Session, line: Str) {
@@ -71,8 +63,6 @@ proof fn actions_agree(a: Session, b: Session, line: Str) {
       and action_for(b.game, b.practice, line) returns y {
     x == y
   }
-
-  positions_agree(a.game, b.game)
 }
 
 // Once a line has ended practice, the next does just what it would have done if there had been

@@ -17,15 +17,19 @@ pub type Evidence = move(Move) | saying_so
 // A note that a player has shown they lack. Nobody draws cards, so it stays true all round.
 pub data Lack { seat: Seat, note: Note, shown_by: Evidence }
 
-// What one move did. Each phrase is as it stood just before it was played on, dropped or faded.
+pub type Ending = goes_out | no_tunes_left
+
+// What the table is told of one move. Each phrase is as it stood just before it was played on,
+// dropped or faded.
 pub data Turn {
   seat: Seat,
   played_on: Phrase?,  // This is none for a pass.
-  stumbled_on: List<Phrase>,
-  lacks: List<Note>,  // the notes that this move was the first to show missing
-  denied: Note?,      // the note that the player said no to, if that added anything
-  faded: List<Phrase>,
-  turned_up: List<Tune>,
+  stumbled_on: List<Phrase> = [],
+  lacks: List<Note> = [],  // the notes that this move was the first to show missing
+  denied: Note? = none,    // the note that the player said no to, if that added anything
+  faded: List<Phrase> = [],
+  turned_up: List<Tune> = [],
+  ending: Ending? = none,  // how this move ended the round, if it did
 }
 
 pub type Board {
@@ -202,9 +206,12 @@ pub fn Board.apply(edit self, move: Move, book: [Tune], denied: Note? = none) {
       }
   }
 
-  // A phrase fades when its next note is gone, and only then, but never with a last card.
+  // A player goes out by playing their last card.
   spec goes_out = (old self).cards_left(old @to_play) == 1
     and any phrase in old @phrases { move == :play(phrase.tune) }
+  claim (@turns.last()?.ending == Ending.goes_out) == goes_out
+
+  // A phrase fades when its next note is gone, and only then, but never as a player goes out.
   claim goes_out or @has_no_stuck_phrase()
   claim every i, phrase in @phrases {
     if phrase.status == :faded and (old @phrases).get(i)?.status != Status.faded {
@@ -257,8 +264,6 @@ pub fn Board.apply(edit self, move: Move, book: [Tune], denied: Note? = none) {
   played_on = @phrases.first_where(phrase => move == :play(phrase.tune))
   stumbled_on = @left_unanswered(move)
   lacks = @record_lacks(move)
-  is_last_card = played_on is not none and @cards_left(seat) == 1
-  newly_denied: Note? = if is_last_card { none } else { @record_denial(denied) }
   @phrases = @phrases.map(phrase => phrase.after(seat, move))
   prove if move == :pass {
     every note: Note {
@@ -266,10 +271,33 @@ pub fn Board.apply(edit self, move: Move, book: [Tune], denied: Note? = none) {
     }
   }
 
-  // A last card ends the round at once, with the other tunes as they lie.
-  faded: List<Phrase> = if is_last_card { [] } else { @fade_stuck_phrases() }
-  turned_up: List<Tune> = if is_last_card { [] } else { @turn_up(book) }
-  @turns.push(Turn { seat, played_on, stumbled_on, lacks, denied: newly_denied, faded, turned_up })
+  if played_on is not none and @cards_left(seat) == 1 {
+    // The player goes out. Their last card is played like any other, and may finish its tune, but
+    // the round ends there. So a no adds nothing, no tune fades or is turned up, and the table
+    // isn't told of any stumble or lack.
+    @turns.push(Turn { seat, played_on, ending: :goes_out })
+  } else {
+    newly_denied = @record_denial(denied)
+    faded = @fade_stuck_phrases()
+    turned_up = @turn_up(book)
+    ending: Ending? = if @phrases.any(phrase => phrase.is_face_up()) {
+      none
+    } else {
+      :no_tunes_left
+    }
+
+    @turns.push(Turn {
+      seat,
+      played_on,
+      stumbled_on,
+      lacks,
+      denied: newly_denied,
+      faded,
+      turned_up,
+      ending,
+    })
+  }
+
   @to_play = seat.next()
 }
 

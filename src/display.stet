@@ -77,24 +77,18 @@ fn consequence_lines(turn: Turn) -> List<Text> {
   lines
 }
 
-// Tells of the board's latest turn.
-fn turn_lines(board: Board) -> List<Text> {
-  turn = board.turns.last() else panic("a turn has been taken")
-  var lines = move_lines(turn)
-  if board.gone_out() is some(seat) {
-    return lines + ["{seat.title} went out: {going_out_bonus} points to {pair_name(seat.pair)}!"]
+fn ending_lines(turn: Turn) -> List<Text> {
+  ending = turn.ending else return []
+  match ending {
+    :goes_out => [
+      "{turn.seat.title} went out: {going_out_bonus} points to {pair_name(turn.seat.pair)}!",
+    ]
+    :no_tunes_left => ["No tunes are left."]
   }
-
-  lines.append(consequence_lines(turn))
-  if board.is_over() { lines.push("No tunes are left.") }
-  lines
 }
 
-// Tells of each turn after the first `told`. Only the latest can have ended the round.
-pub fn untold_turn_lines(board: Board, told: Size) -> List<Text> {
-  if told == board.turns.size { return [] }
-  earlier = board.turns[told..board.turns.size - 1]
-  earlier.flat_map(turn => move_lines(turn) + consequence_lines(turn)) + turn_lines(board)
+pub fn turn_lines(turns: [Turn]) -> List<Text> {
+  turns.flat_map(turn => move_lines(turn) + consequence_lines(turn) + ending_lines(turn))
 }
 
 pub fn scores(points: fn(Pair) -> Int) -> Text {

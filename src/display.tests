@@ -1,6 +1,8 @@
 import ./phrase { Move }
 import ./testing/positions { board_after, short_book }
 
+fn latest_turn_lines(board: Board) -> List<Text> { turn_lines(board.turns.last_items(1)) }
+
 test "the table marks each next note, and the tunes that can be played" {
   board = board_after([:play(:ember), :play(:orchid), :play(:ember), :play(:puma)])
   view = View { hand: [1, 1, 3, 3, 3, 5, 7, 7, 7], board }
@@ -30,9 +32,9 @@ test "the prompt fits the number of choices" {
 
 test "a stumble and a takeover are told" {
   moves: List<Move> = [:play(:ember), :play(:orchid), :play(:ember), :play(:orchid), :pass]
-  expect turn_lines(board_after(moves))
+  expect latest_turn_lines(board_after(moves))
     == ["You passed.", "  A stumble! Anyone may pick up Ember.", "  That shows you have no 1."]
-  expect turn_lines(board_after(moves + [Move.play(:ember)])) == [
+  expect latest_turn_lines(board_after(moves + [Move.play(:ember)])) == [
     "Killa took over Ember with a 1.",
     "  Finished! That's 3 points to Killa and Wayra.",
     "  A stumble! Anyone may pick up Orchid.",
@@ -41,7 +43,7 @@ test "a stumble and a takeover are told" {
 }
 
 test "faded tunes are told, and so is the end of the book" {
-  expect turn_lines(board_after([:pass, :pass])) == [
+  expect latest_turn_lines(board_after([:pass, :pass])) == [
     "Killa passed.",
     "  That shows Killa has no 1, 3 or 5.",
     "  Ember faded, as nobody has a 3.",
@@ -49,22 +51,23 @@ test "faded tunes are told, and so is the end of the book" {
     "  Orchid faded, as nobody has a 5.",
     "  Turned up: Kantu.",
   ]
-  expect turn_lines(board_after(List.filled(8, Move.pass))).last() == "No tunes are left."
+  expect latest_turn_lines(board_after(List.filled(8, Move.pass))).last() == "No tunes are left."
 }
 
 test "turns are told the same together as one at a time" {
   stumbles: List<Move> = [:play(:ember), :play(:orchid), :play(:ember), :play(:orchid), :pass]
   moves = each(stumbles, List.filled(8, Move.pass))
-  told = each(0..=moves.size)
-  one_at_a_time = List.filled_by(moves.size, last => turn_lines(board_after(moves[..last + 1])))
-  expect untold_turn_lines(board_after(moves), told)
-    == one_at_a_time[told..].flat_map(lines => lines)
+  first = each(0..=moves.size)
+  one_at_a_time =
+    List.filled_by(moves.size, last => latest_turn_lines(board_after(moves[..last + 1])))
+  expect turn_lines(board_after(moves).turns[first..])
+    == one_at_a_time[first..].flat_map(lines => lines)
 }
 
 test "a denial is told after what the move shows, and before what fades" {
   var board = board_after([:play(:ember), :pass, :play(:alpaca), :play(:bells)])
   board.apply(:pass, short_book, denied: 3)
-  expect turn_lines(board) == [
+  expect latest_turn_lines(board) == [
     "You passed.",
     "  That shows you have no 1 or 5.",
     "  You said that you have no 3.",

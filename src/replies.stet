@@ -67,9 +67,9 @@ fn deal_line(game: Game) -> Text {
 
 // Tells of your latest turn and those after it, or of all if you haven't had one.
 fn news(game: Game, practice: Game?) -> List<Text> {
-  board = in_play(game, practice).board()
-  told = board.turns.find_last_where(turn => turn.seat == :you) else 0
-  display.untold_turn_lines(board, told) + position_lines(game, practice)
+  turns = in_play(game, practice).board().turns
+  your_latest = turns.find_last_where(turn => turn.seat == :you) else 0
+  display.turn_lines(turns[your_latest..]) + position_lines(game, practice)
 }
 
 // Shows where things stand, and asks for the next line.

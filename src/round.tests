@@ -1,4 +1,5 @@
 import random
+import ./board { Ending }
 import ./phrase { Status }
 import ./scale { Pair }
 
@@ -92,6 +93,8 @@ fn expect_same(round: Round, model: Model) {
     == board.face_up().map(p => Melody { tune: p.tune, at: p.sounded, holder: holder_of(p.status) })
   expect [board.score(:us), board.score(:them)] == model.scores
   expect board.is_over() == (model.table.is_empty() or model.hands.any(hand => hand.is_empty()))
+  expect (board.turns.last()?.ending is not none) == board.is_over()
+  expect (board.turns.last()?.ending == Ending.goes_out) == model.hands.any(hand => hand.is_empty())
   for index, seat in Seat.all {
     hand = round.hands[index]
     expect hand.map(note => Int(note)) == model.hands[index]

@@ -18,15 +18,26 @@ const takeover_share = 0.5
 // Sums that are equal on paper can round differently, so ratings that are closer than this tie.
 const tie_margin = 1e-9
 
+pub type Chance = F64 where it > 0.0
+
 // Whether the player's pair could finish a phrase.
 pub type Outlook =
-  | finishes                    // This card is its last note.
-  | in_hand                     // The player holds all the rest.
-  | counts_on(List<Note>, F64)  // It needs these from the partner, who has this chance of them.
-  | partner_lacks(Note)         // The partner has shown they lack a note that it needs.
-  | partner_is_short            // Too few cards are left for the partner to hold what it needs.
+  | finishes                       // This card is its last note.
+  | in_hand                        // The player holds all the rest.
+  | counts_on(List<Note>, Chance)  // It needs these from the partner, who has this chance of them.
+  | partner_lacks(Note)            // The partner has shown they lack a note that it needs.
+  | partner_is_short               // Too few cards are left for the partner to hold what it needs.
   | player_lacks(Note)
   | goes_out_first(Seat)  // This one of the pair would end the round before its last note.
+
+pub fn Outlook.is_dead_end(self) -> Bool {
+  claim result == (@chance() == 0.0)
+
+  match self {
+    :finishes | :in_hand | :counts_on(_, _) => false
+    :partner_lacks(_) | :partner_is_short | :player_lacks(_) | :goes_out_first(_) => true
+  }
+}
 
 pub fn Outlook.chance(self) -> F64 {
   claim if self is :partner_lacks(_) { result == 0.0 }
@@ -319,9 +330,10 @@ fn with_ties_leveled(plans: [Plan]) -> List<Plan> {
   leveled
 }
 
-// Puts the plans in order of gain, but those that strand the partner last. If all are dead ends,
-// stranding the partner only loses a tie.
+// Puts the plans in order of gain. One that strands the partner comes last while some plan isn't a
+// dead end, and otherwise only loses a tie. Plans that are still equal keep the table's order.
 fn ranked(plans: [Plan]) -> List<Plan> {
+  proved require every plan in plans { not plan.gain.is_nan() }
   claim result.size == plans.size
   claim every plan in result {
     any other in plans { identical(plan, other) }
@@ -346,15 +358,8 @@ fn ranked(plans: [Plan]) -> List<Plan> {
     every plan in plans { not plan.gain > best.gain }
   }
 
-  if plans.all(plan => plan.outlook.chance() == 0.0) {
-    return plans.sorted_by(plan => (-plan.gain, plan.strands_partner))
-  }
-
-  by_gain = plans.sorted_by(plan => -plan.gain)
-  prove by_gain.count(plan => not plan.strands_partner)
-      + by_gain.count(plan => plan.strands_partner)
-    == by_gain.size
-  by_gain.filter(plan => not plan.strands_partner) + by_gain.filter(plan => plan.strands_partner)
+  has_way_on = plans.any(plan => not plan.outlook.is_dead_end())
+  plans.sorted_by(plan => (has_way_on and plan.strands_partner, -plan.gain, plan.strands_partner))
 }
 
 pub fn decide(view: View) -> Decision uses nothing {

@@ -2,8 +2,9 @@
 import ./board { Board, Lack }
 import ./game { Record }
 import ./inference { hinted_notes }
+import ./outlook { Outlook }
 import ./scale { Seat }
-import ./strategy { Decision, Outlook, Plan, decide, is_tie, partner_showed_lack }
+import ./strategy { Decision, Plan, decide, is_tie, partner_showed_lack }
 import ./tunes { Tune }
 import ./view { View }
 import ./wording { action, cards, melody, name_of, note_series, one, pair_name, possessive, titles }

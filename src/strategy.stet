@@ -2,52 +2,16 @@
 // tells what was really weighed.
 part proofs/strategy
 
-import ./counting { could_hold, is_ruled_out }
-import ./inference { Guess, missing_from }
+import ./counting { is_ruled_out }
+import ./outlook { Outlook, Planner }
 import ./phrase { Move, Phrase }
-import ./prospects { Prospects, is_open_to_rivals, is_open_to_us }
-import ./scale { Note, Seat }
+import ./prospects
+import ./rating { rate }
+import ./scale { Note }
 import ./view { View }
-
-// Each note still to come may be lost to another phrase or to the end of the round.
-const discount_per_note = 0.85
-
-// A pair that could finish the other pair's phrase only sometimes gets the chance.
-const takeover_share = 0.5
 
 // Sums that are equal on paper can round differently, so ratings that are closer than this tie.
 const tie_margin = 1e-9
-
-pub type Chance = F64 where it > 0.0
-
-// Whether the player's pair could finish a phrase.
-pub type Outlook =
-  | finishes                       // This card is its last note.
-  | in_hand                        // The player holds all the rest.
-  | counts_on(List<Note>, Chance)  // It needs these from the partner, who has this chance of them.
-  | partner_lacks(Note)            // The partner has shown they lack a note that it needs.
-  | partner_is_short               // Too few cards are left for the partner to hold what it needs.
-  | player_lacks(Note)
-  | goes_out_first(Seat)  // This one of the pair would end the round before its last note.
-
-pub fn Outlook.is_dead_end(self) -> Bool {
-  claim result == (@chance() == 0.0)
-
-  match self {
-    :finishes | :in_hand | :counts_on(_, _) => false
-    :partner_lacks(_) | :partner_is_short | :player_lacks(_) | :goes_out_first(_) => true
-  }
-}
-
-pub fn Outlook.chance(self) -> F64 {
-  claim if self is :partner_lacks(_) { result == 0.0 }
-
-  match self {
-    :finishes | :in_hand => 1.0
-    :counts_on(_, chance) => chance
-    :partner_lacks(_) | :partner_is_short | :player_lacks(_) | :goes_out_first(_) => 0.0
-  }
-}
 
 // One legal play, and what the player expects of it.
 pub data Plan {
@@ -62,156 +26,6 @@ pub data Decision { view: View, plans: List<Plan> }
 
 pub fn Decision.move(self) -> Move {
   if @plans.first() is some(plan) { :play(plan.phrase.tune) } else { :pass }
-}
-
-// What the player sees, and what they guess about the other three hands.
-type Planner { view: View, partner: Guess, rivals: List<(Seat, Guess)> }
-  claim @rivals.size == 2
-    and @rivals[0].0 == @view.seat().rival()
-    and @rivals[1].0 == @view.seat().rival().partner()
-
-fn Planner.new(view: View) -> Planner {
-  claim identical(result.view, view)
-
-  seat = view.seat()
-  Planner {
-    view,
-    partner: Guess.new(view, seat.partner()),
-    rivals: [seat.rival(), seat.partner().rival()].map(rival => (rival, Guess.new(view, rival))),
-  }
-}
-
-fn share_of(seat: Seat, notes: [Note]) -> List<Note> { notes.filter(note => seat.owns(note)) }
-
-// Says whether a player with this many cards would have played them all before the last of `notes`.
-fn would_go_out_first(seat: Seat, cards: Int, notes: [Note]) -> Bool {
-  claim if not result {
-    every at in 0..notes.size { notes[..at].count(note => seat.owns(note)) < cards }
-  }
-
-  not notes.is_empty() and notes[..notes.size - 1].count(note => seat.owns(note)) >= cards
-}
-
-// Judges whether the pair could play all of `notes`, if the player were left with `hand`.
-fn Planner.outlook(self, hand: [Note], notes: [Note]) -> Outlook {
-  claim 0.0 <= result.chance() <= 1.0
-  claim is_open_to_us(@view, hand.size, notes) or result.chance() == 0.0
-
-  if notes.is_empty() { return :finishes }
-  seat = @view.seat()
-  partner = seat.partner()
-  if notes.first_where(note => @view.board.has_shown_lack(partner, note)) is some(note) {
-    return :partner_lacks(note)
-  }
-
-  if missing_from(hand, share_of(seat, notes)) is some(note) { return :player_lacks(note) }
-  needed = share_of(partner, notes)
-  chance = @partner.chance_of(needed)
-  if chance == 0.0 { return :partner_is_short }
-  if would_go_out_first(seat, hand.size, notes) { return :goes_out_first(seat) }
-  if would_go_out_first(partner, @view.board.cards_left(partner), notes) {
-    return :goes_out_first(partner)
-  }
-
-  if needed.is_empty() { :in_hand } else { :counts_on(needed, chance) }
-}
-
-// Returns the chance that the rivals could play all of `notes`.
-fn Planner.rivals_chance(self, notes: [Note]) -> F64 {
-  claim 0.0 <= result <= 1.0
-  claim is_open_to_rivals(@view, notes) or result == 0.0
-
-  var chance = 1.0
-  for (rival, guess) in @rivals {
-    if would_go_out_first(rival, @view.board.cards_left(rival), notes) { return 0.0 }
-    chance *= guess.chance_of(share_of(rival, notes))
-  }
-
-  chance
-}
-
-// Estimates the points that a phrase will bring the player's pair, less those for the rivals.
-fn Planner.worth(self, hand: [Note], phrase: Phrase) -> F64 {
-  spec limit = prospects.from_tune(@view, hand.size, phrase.tune, phrase.sounded)
-  claim limit.ours > 0 or result <= 0.0
-  claim limit.theirs > 0 or result >= 0.0
-  claim limit.cover(result, 1e-9)
-
-  seat = @view.seat()
-  we_try_first = match phrase.status {
-    :open | :faded => return 0.0
-    :scored(pair) | :held(pair) => pair == seat.pair
-    // This is only an estimate. It takes the partner to come before the rival who dropped it,
-    // though in the order of play only you and Inti do.
-    :dropped(pair) => pair != seat.pair and phrase.is_offered_to(seat.partner())
-  }
-
-  notes = phrase.remaining()
-  expected_lead(phrase, @outlook(hand, notes).chance(), @rivals_chance(notes), we_try_first)
-}
-
-// Weighs a phrase's points by each pair's chance of playing the rest of it.
-fn expected_lead(phrase: Phrase, ours: F64, theirs: F64, we_try_first: Bool) -> F64 {
-  proved require 0.0 <= ours <= 1.0 and 0.0 <= theirs <= 1.0
-  claim result <= F64(phrase.tune.notes.size) + 1e-9
-    and -result <= F64(phrase.tune.notes.size) + 1e-9
-  claim if ours == 0.0 { result <= 0.0 }
-  claim if theirs == 0.0 { result >= 0.0 }
-
-  lead = if we_try_first {
-    ours - (1.0 - ours) * theirs * takeover_share
-  } else {
-    (1.0 - theirs) * ours * takeover_share - theirs
-  }
-
-  lead * F64(phrase.tune.points()) * discount_per_note.powi(phrase.tune.notes.size - phrase.sounded)
-}
-
-// Says whether the phrase calls the partner, for a note that they could hold.
-fn Planner.partner_may_answer(self, phrase: Phrase) -> Bool {
-  partner = @view.seat().partner()
-  phrase.calls(partner) and could_hold(@view.board, partner, phrase.next_note())
-}
-
-// The partner answers at most one call, of those that they may. The rest are valued as dropped.
-fn Planner.worth_after(self, hand: [Note], move: Move) -> F64 {
-  claim prospects.from_table(@view, hand.size, @view.board.face_up(), move).cover(result, 1e-6)
-
-  seat = @view.seat()
-  var total = 0.0, best_answer = 0.0
-  phrases = @view.board.face_up()
-  proof table_has_at_most_every_tune(@view)
-  for at, before in phrases {
-    spec limit = prospects.from_table(@view, hand.size, phrases[..at], move)
-
-    invariant covers_tally(limit, total, best_answer, at)
-
-    phrase = before.after(seat, move)
-    unanswered = @worth(hand, phrase.after(seat.partner(), :pass))
-    answered = if @partner_may_answer(phrase) { @worth(hand, phrase) } else { unanswered }
-    spec added = prospects.from_phrase(@view, hand.size, before, move)
-    spec next = prospects.from_table(@view, hand.size, phrases[..at + 1], move)
-    prove next.ours == limit.ours + added.ours and next.theirs == limit.theirs + added.theirs
-    proof tally_stays_covered(limit, total, best_answer, at, added, unanswered, answered)
-    total += unanswered
-    best_answer = max(best_answer, answered - unanswered)
-  }
-
-  total + best_answer
-}
-
-// Rates a play on this phrase, which leaves the player with `hand`.
-fn Planner.gain(self, hand: [Note], phrase: Phrase) -> F64 {
-  claim if 0 < hand.size == @view.hand.size - 1 {
-    prospects.cover_rating(@view, phrase.tune, result)
-  }
-
-  seat = @view.seat()
-  move = Move.play(phrase.tune)
-
-  // Going out ends the round, so only this card can still score. Any play would earn the bonus.
-  if hand.is_empty() { return F64(phrase.after(seat, move).points_for(seat.pair)) }
-  @worth_after(hand, move) - @worth_after(@view.hand, :pass)
 }
 
 // Says whether the player's partner has shown that they lack the note at this place in the tune.
@@ -253,19 +67,22 @@ spec fn points_at_stake(phrase: Phrase) -> Int {
   if phrase.sounded + 1 == phrase.tune.notes.size { phrase.tune.notes.size } else { 0 }
 }
 
-fn Planner.plan(self, phrase: Phrase) -> Plan {
-  require phrase.is_offered_to(@view.seat())
+fn Plan.new(planner: Planner, phrase: Phrase) -> Plan {
+  require phrase.is_offered_to(planner.view.seat())
   claim result.phrase == phrase
-  claim respects_shown_lacks(@view, result)
-  claim respects_going_out(@view, result)
-  claim if @view.hand.size > 1 { prospects.cover_rating(@view, phrase.tune, result.gain) }
-  claim result.strands_partner == partner_showed_lack(@view, phrase, phrase.sounded + 1)
-  claim if @view.hand.size == 1 { result.gain == F64(points_at_stake(phrase)) }
+  claim respects_shown_lacks(planner.view, result)
+  claim respects_going_out(planner.view, result)
+  claim if planner.view.hand.size > 1 {
+    prospects.cover_rating(planner.view, phrase.tune, result.gain)
+  }
 
-  var hand = copy @view.hand
+  claim result.strands_partner == partner_showed_lack(planner.view, phrase, phrase.sounded + 1)
+  claim if planner.view.hand.size == 1 { result.gain == F64(points_at_stake(phrase)) }
+
+  var hand = copy planner.view.hand
   _ = hand.remove(hand.find(phrase.next_note()) else panic("a legal play's note is in hand"))
   rest = phrase.remaining()[1..]
-  partner = @view.seat().partner()
+  partner = planner.view.seat().partner()
 
   // The notes before any later one are this card and a first part of the rest.
   prove every at in phrase.sounded + 1..phrase.tune.notes.size {
@@ -274,9 +91,10 @@ fn Planner.plan(self, phrase: Phrase) -> Plan {
 
   Plan {
     phrase,
-    outlook: @outlook(hand, rest),
-    strands_partner: rest.first() is some(next) and @view.board.has_shown_lack(partner, next),
-    gain: @gain(hand, phrase),
+    outlook: planner.outlook(hand, rest),
+    strands_partner: rest.first() is some(next)
+      and planner.view.board.has_shown_lack(partner, next),
+    gain: rate(planner, hand, phrase),
   }
 }
 
@@ -375,12 +193,12 @@ pub fn decide(view: View) -> Decision uses nothing {
   }
 
   // No tune is ever valued as the pair's own while it calls the partner for a note that they lack.
-  claim before Planner.worth(_, _, phrase) {
+  claim before rating.worth(_, _, phrase) {
     not (phrase.calls(view.seat().partner()) and partner_showed_lack(view, phrase, phrase.sounded))
   }
 
   // Nor while it calls them for one that they can't have, however the unseen cards lie.
-  claim before Planner.worth(_, _, phrase) {
+  claim before rating.worth(_, _, phrase) {
     not (phrase.calls(view.seat().partner())
       and is_ruled_out(view.board, view.seat().partner(), phrase.next_note()))
   }
@@ -423,7 +241,7 @@ pub fn decide(view: View) -> Decision uses nothing {
   }
 
   planner = Planner.new(view)
-  plans = view.playable().map(phrase => planner.plan(phrase))
+  plans = view.playable().map(phrase => Plan.new(planner, phrase))
   leveled = with_ties_leveled(plans)
   prove every at in 0..plans.size {
     if view.hand.size > 1 { is_rated_within_prospects(view, leveled[at]) }

@@ -1,7 +1,7 @@
 import random { Rng }
 import ./board { Board, going_out_bonus }
 import ./round { Round }
-import ./testing/counting_model { is_held_in_some_deal }
+import ./scale { Seat }
 import ./testing/positions { inti_decides }
 import ./testing/random_play { each_position, random_move }
 import ./tunes { Tune }
@@ -94,65 +94,6 @@ test "a last card is rated and ranked by what it really scores" (seed: Int, lead
   })
 }
 
-// Has this player's pair play the notes one by one, and returns whoever goes out with some to come.
-fn out_too_soon(board: Board, player: Seat, notes: [Note]) -> Seat? {
-  var cards = Seat.all.map(seat => board.cards_left(seat))
-  for at, note in notes {
-    seat = if player.owns(note) { player } else { player.partner() }
-    cards[Int(seat)] -= 1
-    if cards[Int(seat)] == 0 and at + 1 < notes.size { return seat }
-  }
-
-  none
-}
-
-test "no tune is worth anything to a pair that would go out first" (seed: Int, leader: Seat) {
-  each_position(seed, leader, round => {
-    view = round.view()
-    planner = Planner.new(view)
-    for phrase in view.board.face_up() {
-      worth = planner.worth(view.hand, phrase)
-      notes = phrase.remaining()
-      if out_too_soon(view.board, view.seat(), notes) is not none { expect worth <= 0.0 }
-      if out_too_soon(view.board, view.seat().rival(), notes) is not none { expect worth >= 0.0 }
-    }
-  })
-}
-
-// The chance that this player's pair holds the notes, whether or not they'd get to play them.
-fn chance_of_holding(view: View, player: Seat, notes: [Note]) -> F64 {
-  Guess.new(view, player).chance_of(share_of(player, notes))
-    * Guess.new(view, player.partner()).chance_of(share_of(player.partner(), notes))
-}
-
-test "a pair that wouldn't go out first keeps its whole chance" (seed: Int, leader: Seat) {
-  each_position(seed, leader, round => {
-    view = round.view()
-    if Seat.all.all(seat => view.board.cards_left(seat) >= 5) { return }
-    planner = Planner.new(view)
-    for phrase in view.board.face_up() {
-      notes = phrase.remaining()
-      outlook = planner.outlook(view.hand, notes)
-      ours = chance_of_holding(view, view.seat(), notes)
-      if out_too_soon(view.board, view.seat(), notes) is some(seat) {
-        // Going out is given as the reason only if the pair could hold the notes.
-        expect (outlook == :goes_out_first(seat)) == (ours > 0.0)
-      } else {
-        expect outlook.chance() == ours
-      }
-
-      rival = view.seat().rival()
-      if out_too_soon(view.board, rival, notes) is none {
-        expect planner.rivals_chance(notes) == chance_of_holding(view, rival, notes)
-      }
-    }
-  })
-}
-
-test "no tune is long enough to put out a player who holds five cards, even after another play" {
-  expect not would_go_out_first(each(Seat.all), 4, each(Tune.all).notes)
-}
-
 fn calls_for_shown_lack(view: View, phrase: Phrase) -> Bool {
   next = phrase.remaining().get(1) else return false
   view.board.has_shown_lack(view.seat().partner(), next)
@@ -180,55 +121,5 @@ test "plays are listed by rating, but a call for a shown lack is last unless all
         }
       }
     })
-  }
-}
-
-// Tries each reply that the partner could make to the move, and returns the table's best worth.
-// They may answer one call or none, but not with a note that they can't have.
-fn worth_with_best_reply(planner: Planner, hand: [Note], move: Move) -> F64 {
-  board = planner.view.board
-  partner = board.to_play.partner()
-  phrases = board.face_up().map(phrase => phrase.after(board.to_play, move))
-  calls = phrases
-    .filter(phrase => phrase.status == :held(partner.pair))
-    .filter(phrase => is_held_in_some_deal(board, partner, phrase.next_note()))
-
-  var best = -F64.infinity()
-  for reply in calls.map(phrase => Move.play(phrase.tune)) + [Move.pass] {
-    worth = phrases.sum(phrase => {
-      is_answered = reply == :play(phrase.tune)
-      planner.worth(hand, if is_answered { phrase } else { phrase.after(partner, :pass) })
-    })
-
-    best = max(best, worth)
-  }
-
-  best
-}
-
-fn expect_ratings_allow_for_best_reply(seed: Int, leader: Seat) {
-  each_position(seed, leader, round => {
-    view = round.view()
-    if view.hand.size == 1 { return }
-    planner = Planner.new(view)
-    passed = worth_with_best_reply(planner, view.hand, :pass)
-    for plan in decide(view).plans {
-      var hand = copy view.hand
-      _ = hand.remove(hand.find(plan.phrase.next_note()) else panic("not in hand"))
-      played = worth_with_best_reply(planner, hand, :play(plan.phrase.tune))
-      expect (plan.gain - (played - passed)).abs() < tie_margin
-    }
-  })
-}
-
-test "a rating expects the best reply that the partner could make" (seed: Int, leader: Seat) {
-  expect_ratings_allow_for_best_reply(seed, leader)
-}
-
-// Counting rules out a call in only a few rounds, so this plays a few hundred.
-test "a rating expects no reply that counting the cards rules out" {
-  set_time_limit(120s)
-  for seed in 0..300 {
-    expect_ratings_allow_for_best_reply(seed, Seat.all[seed % 4])
   }
 }

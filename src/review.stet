@@ -3,8 +3,10 @@ import ./board { Board, Lack }
 import ./game { Record }
 import ./inference { hinted_notes }
 import ./outlook { Outlook }
+import ./plan { Plan, partner_showed_lack }
+import ./ranking { is_tie }
 import ./scale { Seat }
-import ./strategy { Decision, Plan, decide, is_tie, partner_showed_lack }
+import ./strategy { Decision, decide }
 import ./tunes { Tune }
 import ./view { View }
 import ./wording { action, cards, melody, name_of, note_series, one, pair_name, possessive, titles }

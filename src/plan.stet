@@ -23,7 +23,7 @@ pub fn Plan.new(planner: Planner, phrase: Phrase) -> Plan {
     prospects.cover_rating(planner.view, phrase.tune, result.gain)
   }
 
-  claim result.strands_partner == partner_showed_lack(planner.view, phrase, phrase.sounded + 1)
+  claim result.strands_partner == calls_for_shown_lack(planner.view, result)
   claim if planner.view.hand.size == 1 { result.gain == F64(points_at_stake(phrase)) }
 
   var hand = copy planner.view.hand
@@ -48,6 +48,11 @@ pub fn Plan.new(planner: Planner, phrase: Phrase) -> Plan {
 // Says whether the player's partner has shown that they lack the note at this place in the tune.
 pub spec fn partner_showed_lack(view: View, phrase: Phrase, at: Int) -> Bool {
   phrase.tune.notes.get(at) is some(note) and view.board.has_shown_lack(view.seat().partner(), note)
+}
+
+// Says whether the play would call the partner for a note that they have shown they lack.
+pub spec fn calls_for_shown_lack(view: View, plan: Plan) -> Bool {
+  partner_showed_lack(view, plan.phrase, plan.phrase.sounded + 1)
 }
 
 // The plan counts on no note that the partner has shown they lack, and if its tune needs one later,

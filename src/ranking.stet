@@ -15,6 +15,7 @@ pub spec fn is_same_but_for_rounding(plan: Plan, other: Plan) -> Bool {
     and are_close(plan.gain, other.gain)
 }
 
+// Rounding never splits a tie. Two ratings are equal, or at least a billionth of a point apart.
 pub spec fn splits_no_tie(plans: [Plan]) -> Bool {
   every plan in plans {
     every other in plans { not 0.0 < plan.gain - other.gain < 1e-9 }

@@ -3,7 +3,7 @@ import ./board { Board, Lack }
 import ./game { Record }
 import ./inference { hinted_notes }
 import ./outlook { Outlook }
-import ./plan { Plan, partner_showed_lack }
+import ./plan { Plan, calls_for_shown_lack }
 import ./ranking { is_tie }
 import ./scale { Seat }
 import ./strategy { Decision, decide }
@@ -117,9 +117,7 @@ pub proof fn reasons_fit_the_table(view: View) {
 
   claim if decide(view) returns decision {
     every other in decision.plans {
-      if other.gain > decision.plans[0].gain {
-        partner_showed_lack(view, other.phrase, other.phrase.sounded + 1)
-      }
+      if other.gain > decision.plans[0].gain { calls_for_shown_lack(view, other) }
     }
   }
 }

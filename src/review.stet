@@ -3,8 +3,9 @@ import ./board { Board, Lack }
 import ./game { Record }
 import ./inference { hinted_notes }
 import ./outlook { Outlook }
-import ./plan { Plan, calls_for_shown_lack }
+import ./plan { Plan }
 import ./ranking { is_tie }
+import ./reason { Reason, reason_for }
 import ./scale { Seat }
 import ./strategy { Decision, decide }
 import ./tunes { Tune }
@@ -68,57 +69,13 @@ fn plan_lines(view: View, plan: Plan) -> List<Text> {
   lines
 }
 
-// Says why Inti ranked the first plan first.
-fn reason(decision: Decision) -> Text {
-  // What it says of the ratings is true of every other play, wherever that's listed.
-  claim if decision.plans is [chosen, _, ..] {
-    (result == "it was worth the most")
-      == every other in decision.plans[1..] { not other.gain >= chosen.gain }
-  }
-
-  claim (result == "no play was worth more")
-    == (decision.plans is [chosen, _, ..]
-      and (every other in decision.plans { not other.gain > chosen.gain })
-      and any other in decision.plans[1..] { other.gain == chosen.gain })
-
-  claim (result == "there was no legal play") == decision.plans.is_empty()
-  claim (result == "it was the only play") == (decision.plans.size == 1)
-
-  // If a play that was rated higher was turned down, it names one.
-  claim if any other in decision.plans { other.gain > decision.plans[0].gain } {
-    any other in decision.plans {
-      other.gain > decision.plans[0].gain
-        and result == "{other.phrase.tune.title} calls for a note you lack"
-    }
-  }
-
-  [best, _, ..] = decision.plans else {
-    return if decision.plans.is_empty() {
-      "there was no legal play"
-    } else {
-      "it was the only play"
-    }
-  }
-
-  if decision.plans.first_where(plan => plan.gain > best.gain) is some(avoided) {
-    return "{avoided.phrase.tune.title} calls for a note you lack"
-  }
-
-  is_tied = decision.plans[1..].any(plan => plan.gain == best.gain)
-  if is_tied { "no play was worth more" } else { "it was worth the most" }
-}
-
-// The reasons are true of the table, and not just of the list of plans.
-pub proof fn reasons_fit_the_table(view: View) {
-  claim if decide(view) returns decision and reason(decision) returns given {
-    (given == "there was no legal play") == view.allows(:pass)
-      and (given == "it was the only play") == (view.playable().size == 1)
-  }
-
-  claim if decide(view) returns decision {
-    every other in decision.plans {
-      if other.gain > decision.plans[0].gain { calls_for_shown_lack(view, other) }
-    }
+fn reason_text(reason: Reason) -> Text {
+  match reason {
+    :no_legal_play => "there was no legal play"
+    :only_play => "it was the only play"
+    :worth_most => "it was worth the most"
+    :none_worth_more => "no play was worth more"
+    :avoided(tune) => "{tune.title} calls for a note you lack"
   }
 }
 
@@ -137,9 +94,10 @@ fn workings(decision: Decision) -> List<Text> {
 }
 
 fn decision_lines(decision: Decision, final_board: Board) -> List<Text> {
-  plan = decision.plans.first() else return ["  Passed, as {reason(decision)}."]
+  why = reason_text(reason_for(decision))
+  plan = decision.plans.first() else return ["  Passed, as {why}."]
   workings(decision) + [
-    "  Inti {action(:inti, plan.phrase)}, as {reason(decision)}.",
+    "  Inti {action(:inti, plan.phrase)}, as {why}.",
     "  In the end, {fate(final_board, plan.phrase.tune)}.",
   ]
 }

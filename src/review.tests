@@ -45,12 +45,12 @@ test "the review says when a better-rated play was turned down for your sake" {
   board.apply(:play(:ember), book)
   decision = decide(View { hand: [2, 2, 4, 6, 6, 8, 8, 8, 8, 8], board })
   expect decision.move() == :play(:valley)
-  expect reason(decision) == "Bells calls for a note you lack"
+  expect reason_text(reason_for(decision)) == "Bells calls for a note you lack"
 
   // Such a play is listed last even if it ties with the first, which then isn't worth the most.
   [valley, bells] = decision.plans else panic("Inti has two plays")
   plans: List<Plan> = [valley, Plan { ..bells, gain: -9.0 }, Plan { ..bells, gain: valley.gain }]
-  expect reason(Decision { ..decision, plans }) == "no play was worth more"
+  expect reason_text(reason_for(Decision { ..decision, plans })) == "no play was worth more"
 }
 
 test "nothing is turned down for your sake if every play is a dead end" {
@@ -58,7 +58,7 @@ test "nothing is turned down for your sake if every play is a dead end" {
   book: List<Tune> = [:ember, :valley, :snowmelt]
   decision = inti_decides([:pass, :play(:ember)], [2, 2, 2, 2, 2, 2, 6, 6, 8, 8], book)
   expect decision.move() == :play(:valley)
-  expect reason(decision) == "it was worth the most"
+  expect reason_text(reason_for(decision)) == "it was worth the most"
 }
 
 test "the review tells what your choice of tune showed, and what a play would drop" {

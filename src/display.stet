@@ -3,7 +3,9 @@ import ./board { Board, Turn, going_out_bonus }
 import ./phrase { Phrase }
 import ./scale { Pair, Seat }
 import ./view { Refusal, View }
-import ./wording { action, cards, melody, note_series, one, pair_name, series, titles }
+import ./wording {
+  cards, note_series, note_with_article, pair_name, play_description, series, titles, tune_columns,
+}
 
 fn standing(phrase: Phrase) -> Str {
   match phrase.status {
@@ -18,8 +20,7 @@ fn standing(phrase: Phrase) -> Str {
 fn phrase_row(view: View, phrase: Phrase) -> Text {
   tune = phrase.tune
   key = if view.refusal(:play(tune)) is none { "{tune.letter()})" } else { "" }
-  row = "  {key.pad_end(3)}{tune.title.pad_end(10)}{melody(phrase).pad_end(19)}"
-  "{row}{tune.points()} pts  {standing(phrase)}".trim_end()
+  "  {key.pad_end(3)}{tune_columns(phrase)}{tune.points()} pts  {standing(phrase)}".trim_end()
 }
 
 fn player_row(board: Board, seat: Seat) -> Text {
@@ -47,7 +48,7 @@ pub fn prompt(view: View) -> Text {
 
 fn move_lines(turn: Turn) -> List<Text> {
   phrase = turn.played_on else return ["{turn.seat.title} passed."]
-  played = "{turn.seat.title} {action(turn.seat, phrase)}."
+  played = "{turn.seat.title} {play_description(turn.seat, phrase)}."
   if phrase.remaining().size > 1 { return [played] }
   [played, "  Finished! That's {phrase.tune.points()} points to {pair_name(turn.seat.pair)}."]
 }
@@ -67,7 +68,9 @@ fn consequence_lines(turn: Turn) -> List<Text> {
 
   if turn.denied is some(note) { lines.push("  You said that you have no {note}.") }
   for phrase in turn.faded {
-    lines.push("  {phrase.tune.title} faded, as nobody has {one(phrase.next_note())}.")
+    lines.push(
+      "  {phrase.tune.title} faded, as nobody has {note_with_article(phrase.next_note())}."
+    )
   }
 
   if not turn.turned_up.is_empty() {
@@ -98,12 +101,13 @@ pub fn scores(points: fn(Pair) -> Int) -> Text {
 pub fn refusal_message(refusal: Refusal) -> Text {
   match refusal {
     :not_face_up(tune) => "{tune.title} isn't on the table."
-    :other_half(tune, note) => "{tune.title} needs {one(note)}, which isn't in your half."
+    :other_half(tune, note) =>
+      "{tune.title} needs {note_with_article(note)}, which isn't in your half."
     :held_by_rivals(tune) => "The rivals hold {tune.title} until they stumble."
-    :missing_note(tune, note) => "{tune.title} needs {one(note)}, and you have none."
+    :missing_note(tune, note) => "{tune.title} needs {note_with_article(note)}, and you have none."
     :must_answer(tune) => "You can't begin a tune while you can answer {tune.title}."
     :must_play(tune) => "You can't pass while you can play on {tune.title}."
     :not_your_note => "Your notes are {note_series(Seat.you.half.notes, "and")}."
-    :still_held(note) => "You would still have {one(note)}."
+    :still_held(note) => "You would still have {note_with_article(note)}."
   }
 }

@@ -10,7 +10,10 @@ import ./scale { Seat }
 import ./strategy { Decision, decide }
 import ./tunes { Tune }
 import ./view { View }
-import ./wording { action, cards, melody, name_of, note_series, one, pair_name, possessive, titles }
+import ./wording {
+  cards, name_of, note_series, note_with_article, pair_name, play_description, possessive, titles,
+  tune_columns,
+}
 
 // Rounding never turns a doubt into a certainty.
 fn percent(chance: F64) -> Text {
@@ -55,16 +58,15 @@ fn outlook_text(seat: Seat, outlook: Outlook) -> Text {
       "counts on {possessive(partner)} {note_series(notes, "and")} ({percent(chance)})"
     :partner_lacks(note) => "dead end: {name_of(partner)} showed no {note}"
     :partner_is_short => "dead end: {name_of(partner)} can't have all it needs"
-    :player_lacks(note) => "dead end: {name_of(seat)} would be {one(note)} short"
+    :player_lacks(note) => "dead end: {name_of(seat)} would be {note_with_article(note)} short"
     :goes_out_first(player) => "dead end: {name_of(player)} would go out first"
   }
 }
 
 fn plan_lines(view: View, plan: Plan) -> List<Text> {
-  tune = plan.phrase.tune
-  row = "{signed(plan.gain)} {tune.title.pad_end(10)}{melody(plan.phrase).pad_end(19)}"
+  row = "{signed(plan.gain)} {tune_columns(plan.phrase)}"
   var lines: List<Text> = ["  {row}{outlook_text(view.seat(), plan.outlook)}"]
-  unanswered = view.board.left_unanswered(:play(tune))
+  unanswered = view.board.left_unanswered(:play(plan.phrase.tune))
   if not unanswered.is_empty() { lines.push("         and drops {titles(unanswered)}") }
   lines
 }
@@ -97,7 +99,7 @@ fn decision_lines(decision: Decision, final_board: Board) -> List<Text> {
   why = reason_text(reason_for(decision))
   plan = decision.plans.first() else return ["  Passed, as {why}."]
   workings(decision) + [
-    "  Inti {action(:inti, plan.phrase)}, as {why}.",
+    "  Inti {play_description(:inti, plan.phrase)}, as {why}.",
     "  In the end, {fate(final_board, plan.phrase.tune)}.",
   ]
 }
@@ -182,7 +184,7 @@ fn choice_lines(choice: Choice, record: Record) -> List<Text> {
   ["Turn {choice.turn}. You held {cards(view.hand)}, and Inti held {cards(intis_hand)}."]
     + workings(choice.advice)
     + [
-      "  You {action(:you, choice.played.phrase)}, {comparison(choice)}.",
+      "  You {play_description(:you, choice.played.phrase)}, {comparison(choice)}.",
       "  In the end, {fate(record.board, choice.played.phrase.tune)}.",
     ]
 }

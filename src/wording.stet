@@ -29,7 +29,8 @@ pub fn note_series(notes: [Note], conjunction: Str) -> Text {
 
 pub fn cards(notes: [Note]) -> Text { notes.map(note => "{note}").join(" ") }
 
-pub fn one(note: Note) -> Text {
+// Gives "a 3" or "an 8".
+pub fn note_with_article(note: Note) -> Text {
   if note == 8 { "an 8" } else { "a {note}" }
 }
 
@@ -38,7 +39,7 @@ pub fn titles(phrases: [Phrase]) -> Text {
 }
 
 // Shows a tune with its next note in brackets, as in " 3 [2] 1 ".
-pub fn melody(phrase: Phrase) -> Text {
+fn melody(phrase: Phrase) -> Text {
   var text = ""
   for index, note in phrase.tune.notes {
     text.add(if index == phrase.sounded { "[{note}]" } else { " {note} " })
@@ -47,8 +48,13 @@ pub fn melody(phrase: Phrase) -> Text {
   text
 }
 
+// Lays out a tune's title and notes in columns, for a row of the table or of a rated play.
+pub fn tune_columns(phrase: Phrase) -> Text {
+  "{phrase.tune.title.pad_end(10)}{melody(phrase).pad_end(19)}"
+}
+
 // Says what a play on this phrase did, as in "began Ember with a 3".
-pub fn action(seat: Seat, phrase: Phrase) -> Text {
+pub fn play_description(seat: Seat, phrase: Phrase) -> Text {
   verb = match phrase.status {
     :open => "began"
     :held(_) => "answered"
@@ -56,5 +62,5 @@ pub fn action(seat: Seat, phrase: Phrase) -> Text {
     :scored(_) | :faded => panic("only a face-up phrase can be played on")
   }
 
-  "{verb} {phrase.tune.title} with {one(phrase.next_note())}"
+  "{verb} {phrase.tune.title} with {note_with_article(phrase.next_note())}"
 }

@@ -30,9 +30,11 @@ pub spec fn is_ruled_out(board: Board, seat: Seat, note: Note) -> Bool {
     }
 }
 
-// Counts the unplayed copies of a note, unless the player has shown they lack it.
-fn copies_open_to(board: Board, seat: Seat, note: Note) -> Int {
-  if board.has_shown_lack(seat, note) { 0 } else { copies_per_note - board.copies_played(note) }
+// Counts the copies of a note that the player could be holding: none if they have shown they lack
+// it, and otherwise those that haven't been played and aren't among the cards `held_elsewhere`.
+pub fn copies_open_to(board: Board, seat: Seat, note: Note, held_elsewhere: [Note] = []) -> Int {
+  if board.has_shown_lack(seat, note) { return 0 }
+  copies_per_note - board.copies_played(note) - held_elsewhere.count(card => card == note)
 }
 
 // Says whether there's any way for the player to hold this note.

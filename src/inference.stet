@@ -1,6 +1,6 @@
 // Works out what another player probably holds, from one player's view.
-import ./board { Board, copies_per_note, times_sounded }
-import ./counting { could_hold, is_ruled_out }
+import ./board { Board, times_sounded }
+import ./counting { copies_open_to, could_hold, is_ruled_out }
 import ./phrase { Phrase }
 import ./scale { Note, Seat }
 import ./view { View }
@@ -48,12 +48,6 @@ fn combinations(total: Int, count: Int) -> Int {
 
 fn copies_in(notes: [Note], note: Note) -> Int { notes.count(other => other == note) }
 
-// Counts the copies of a note that the viewer hasn't seen, and that this player could be holding.
-fn possible_copies(view: View, seat: Seat, note: Note) -> Int {
-  if view.board.has_shown_lack(seat, note) { return 0 }
-  copies_per_note - view.board.copies_played(note) - copies_in(view.hand, note)
-}
-
 // Lists every hand that the player could hold, weighted by the ways to draw it from unseen cards.
 fn possible_hands(view: View, seat: Seat) -> List<Candidate> {
   claim every candidate in result { candidate.weight >= 0 }
@@ -61,7 +55,7 @@ fn possible_hands(view: View, seat: Seat) -> List<Candidate> {
   size = view.board.cards_left(seat)
   var candidates: List<Candidate> = [Candidate { hand: [], weight: 1 }]
   for note in seat.half.notes {
-    available = possible_copies(view, seat, note)
+    available = copies_open_to(view.board, seat, note, view.hand)
     candidates = candidates.flat_map(partial => {
       List.filled_by(min(available, size - partial.hand.size) + 1, copies => Candidate {
         hand: partial.hand + List.filled(copies, note),
@@ -89,7 +83,7 @@ pub fn Guess.new(view: View, seat: Seat) -> Guess {
   rival = seat.rival()
   if rival != view.seat() {
     rival_size = view.board.cards_left(rival)
-    available = rival.half.notes.sum(note => possible_copies(view, rival, note))
+    available = rival.half.notes.sum(note => copies_open_to(view.board, rival, note, view.hand))
     excluded = rival.half.notes.filter(note => view.board.has_shown_lack(rival, note))
     for edit candidate in candidates {
       taken = candidate.hand.count(note => not excluded.has(note))

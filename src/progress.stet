@@ -3,7 +3,7 @@
 // A turn sheds a card, shows a new lack, or is an idle pass, and cards and lacks both run out. Idle
 // passes can't go on either. Somebody has yet to show that they lack the first face-up phrase's
 // next note, or it would have faded, and each idle pass brings the offer of it closer to them.
-import ./board { Board, Lack, changes_hands_fairly, is_known_gone, is_step, times_sounded }
+import ./board { Board }
 import ./phrase { Phrase }
 import ./scale { Seat }
 

@@ -1,7 +1,6 @@
 import random
 import ./board { Ending }
 import ./phrase { Status }
-import ./scale { Pair }
 
 // A plain version of the rules in README.md, which calls none of the game's own.
 // Players are numbered in the order of play, so a pair is a player's number modulo 2.
